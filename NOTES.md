@@ -1,0 +1,14 @@
+# Notes
+
+## Open questions about the spec
+- The spec asks "how far each moved", but a wheel's position can't show whole turns, or which way
+  it went round. The orrery reports the shorter way, and forward if the two are equal. So a wheel
+  that's nudged by a whole turn, or nudged and put back, doesn't count as nudged.
+
+## Rules that must always hold
+1. An untouched orrery reads back the day that I set it to, and blames no wheel.
+2. If I nudge at most three wheels, which is half of the six spare ones, it finds my date.
+3. It then names exactly the wheels that I nudged, and how far each one moved.
+4. It says that no date fits when, and only when, every date would need more than three nudges.
+5. It doesn't peek: its answer depends on the wheels' positions and nothing else.
+6. It never searches the calendar day by day, so 100,000 trial tamperings take seconds at most.
