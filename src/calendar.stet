@@ -1,0 +1,27 @@
+// Converts between day numbers and Gregorian dates.
+import time
+import ./wheels { Day }
+
+// Where 0001-01-01 falls in the library's count of days, which starts from 1970.
+const first_day_number = -719_162
+
+// Reads a date such as 1969-07-20. Returns none if the calendar doesn't have it.
+pub fn parse(text: Str) -> Day? {
+  date = try time.Date.parse(text)
+  Day.of(date.day_number() - first_day_number)
+}
+
+pub fn date_of(day: Day) -> time.Date { time.Date.from_day_number(day + first_day_number) }
+
+test parse {
+  "0001-01-01"  => 0
+  "1969-07-20"  => 718_997
+  "2000-02-29"  => 730_178
+  "9999-12-31"  => 3_652_058
+  "0000-12-31"  => none
+  "10000-01-01" => none
+  "1900-02-29"  => none
+  "tomorrow"    => none
+}
+
+test "a day's date reads back as that day" (day: Day) { expect parse("{date_of(day)}") == day }

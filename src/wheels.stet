@@ -1,0 +1,53 @@
+// The machine: its wheels, where a day puts them, and what a nudge does.
+
+// No two tooth counts share a factor. The four smallest multiply to 3,728,745, which is more than
+// the days in the calendar, so any four wheels determine the day, and the other six are spare.
+pub table Wheel | teeth: Teeth | title: Str {
+  mercury       | 41           | "Mercury"
+  venus         | 43           | "Venus"
+  earth         | 45           | "Earth"
+  mars          | 47           | "Mars"
+  ceres         | 49           | "Ceres"
+  jupiter       | 52           | "Jupiter"
+  saturn        | 53           | "Saturn"
+  uranus        | 59           | "Uranus"
+  neptune       | 61           | "Neptune"
+  pluto         | 67           | "Pluto"
+}
+
+pub type Teeth = Int where 41 <= it <= 67
+
+pub const wheel_count = 10
+pub const needed_wheels = 4
+pub const spare_wheels = wheel_count - needed_wheels
+
+// The days from 0001-01-01, which is day 0, to 9999-12-31.
+pub const calendar_days = 3_652_059
+
+pub type Day = Int where 0 <= it < calendar_days
+
+// The tooth that each wheel shows, in the order of `Wheel`. An Orrery keeps no other record of its
+// day, so nothing that's handed one can peek.
+pub type Orrery { pub readonly positions: [u8; wheel_count] }
+  claim every wheel: Wheel { @positions[Int(wheel)] < wheel.teeth }
+
+pub fn Orrery.cranked_to(day: Day) -> Orrery {
+  claim every wheel: Wheel { result.position(wheel) == day % wheel.teeth }
+
+  var positions = [u8(0); wheel_count]
+  for wheel in Wheel.all { positions[Int(wheel)] = u8(day % wheel.teeth) }
+  Orrery { positions }
+}
+
+pub fn Orrery.position(self, wheel: Wheel) -> Int { @positions[Int(wheel)] }
+
+// Turns one wheel by itself. A negative number of teeth turns it back.
+pub fn Orrery.nudge(edit self, wheel: Wheel, teeth: Int) {
+  claim (@position(wheel) - (old self).position(wheel) - teeth) % wheel.teeth == 0
+  claim every other: Wheel {
+    other == wheel or @position(other) == (old self).position(other)
+  }
+
+  // Whole turns are dropped first, so that a huge nudge can't overflow the sum.
+  @positions[Int(wheel)] = u8((@position(wheel) + teeth.floor_mod(wheel.teeth)) % wheel.teeth)
+}

@@ -1,0 +1,28 @@
+test "no two tooth counts share a factor" {
+  for a in Wheel.all {
+    for b in Wheel.all { expect a == b or a.teeth.gcd(b.teeth) == 1 }
+  }
+}
+
+test "the calendar needs four wheels, and any four will do" {
+  teeth = Wheel.all.map(wheel => Int(wheel.teeth)).sorted()
+  expect teeth.size == wheel_count and needed_wheels == 4
+  expect teeth[7] * teeth[8] * teeth[9] < calendar_days
+  expect teeth[0] * teeth[1] * teeth[2] * teeth[3] >= calendar_days
+}
+
+test "each wheel shows the day's remainder" {
+  expect Orrery.cranked_to(0).positions == [0; 10]
+  expect Orrery.cranked_to(50).positions == [9, 7, 5, 3, 1, 50, 50, 50, 50, 50]
+}
+
+test "a nudge wraps around in both directions, however large it is" {
+  var orrery = Orrery.cranked_to(0)
+  orrery.nudge(:mercury, -1)
+  orrery.nudge(:venus, 45)
+  orrery.nudge(:earth, 45)
+  orrery.nudge(:mars, Int.min_value())
+  orrery.nudge(:pluto, 1)
+  orrery.nudge(:pluto, Int.max_value())
+  expect orrery.positions == [40, 2, 0, 11, 0, 0, 0, 0, 0, 42]
+}

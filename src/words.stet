@@ -1,0 +1,39 @@
+// Reads what the user types. The words are checked here, and nowhere else.
+import ./calendar
+import ./wheels { Day, Wheel }
+
+pub data Nudge { wheel: Wheel, teeth: Int }
+
+pub type Mistake = bad_date(Text) | bad_nudge(Text) | unknown_wheel(Text)
+
+pub fn Mistake.message(self) -> Text {
+  match self {
+    :bad_date(word) => "\"{word}\" isn't a date from 0001-01-01 to 9999-12-31"
+    :bad_nudge(word) => "\"{word}\" isn't a nudge, such as mars+3 or venus-10"
+    :unknown_wheel(word) => {
+      "there's no wheel called \"{word}\", only {Wheel.all.map(wheel => wheel.name).join(", ")}"
+    }
+  }
+}
+
+pub fn parse_day(word: Str) -> Day { calendar.parse(word) else fail Mistake.bad_date(word) }
+
+const signs = ascii_set("+-")
+
+// Reads a wheel's name and a signed number of teeth, such as mars+3.
+pub fn parse_nudge(word: Str) -> Nudge {
+  sign_at = word.find_in(signs) else fail Mistake.bad_nudge(word)
+  teeth = word[sign_at..].to_int() else fail Mistake.bad_nudge(word)
+  name = word[..sign_at]
+  wheel = Wheel.from_name(name.lower_ascii()) else fail Mistake.unknown_wheel(name)
+  Nudge { wheel, teeth }
+}
+
+test "a nudge is a wheel and a signed number" {
+  expect parse_nudge("mars+3") == Nudge { wheel: :mars, teeth: 3 }
+  expect parse_nudge("Pluto-100") == Nudge { wheel: :pluto, teeth: -100 }
+  expect parse_nudge("vulcan+1") fails :unknown_wheel("vulcan")
+
+  word = each("", "mars", "mars3", "mars+", "mars+-3", "mars+1.5", "mars+9223372036854775808")
+  expect parse_nudge(word) fails :bad_nudge(_)
+}

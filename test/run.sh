@@ -1,0 +1,9 @@
+#!/bin/sh
+# Tries the built program, $PROGRAM, as a shell user would.
+set -eu
+
+expect_equal() {
+  [ "$1" = "$2" ] || { echo "expected '$2', but got '$1'"; exit 1; }
+}
+
+expect_equal "$("$PROGRAM" crank 0001-02-20 mars-4)" '9 7 5 46 1 50 50 50 50 50'
