@@ -21,6 +21,9 @@ pub const wheel_count = 10
 pub const needed_wheels = 4
 pub const spare_wheels = wheel_count - needed_wheels
 
+// The most nudged wheels that can always be put right.
+pub const nudge_limit = spare_wheels / 2
+
 // The days from 0001-01-01, which is day 0, to 9999-12-31.
 pub const calendar_days = 3_652_059
 
@@ -40,6 +43,15 @@ pub fn Orrery.cranked_to(day: Day) -> Orrery {
 }
 
 pub fn Orrery.position(self, wheel: Wheel) -> Int { @positions[Int(wheel)] }
+
+// Counts the wheels that aren't where this day would put them.
+pub fn Orrery.wheels_against(self, day: Day) -> Int {
+  claim result == Wheel.all.count(wheel => @position(wheel) != day % wheel.teeth)
+
+  var count = 0
+  for wheel in Wheel.all { count += Int(@position(wheel) != day % wheel.teeth) }
+  count
+}
 
 // Turns one wheel by itself. A negative number of teeth turns it back.
 pub fn Orrery.nudge(edit self, wheel: Wheel, teeth: Int) {

@@ -1,0 +1,66 @@
+// Recovers the day from the wheels' positions alone.
+//
+// Any four untouched wheels give the true day, by the Chinese remainder theorem. There are 210 sets
+// of four, but ten are enough. Take the wheels as five pairs: three nudges spoil at most three of
+// them, which leaves two whole. So each two pairs form a panel, each panel proposes a day, and a
+// day wins if at most three of all the wheels are against it.
+import arrays
+import ./wheels { Day, Orrery, Wheel, needed_wheels, nudge_limit, wheel_count }
+
+// The panel's wheels come back to the same positions every `period` days. A wheel's weight leaves a
+// remainder of 1 on that wheel, and of 0 on the other three.
+pub type Panel {
+  pub readonly wheels: [Wheel; needed_wheels],
+  weights: [u32; needed_wheels],
+  period: u32,
+}
+
+pub const panels: List<Panel> = panels_of_two_pairs()
+
+fn panels_of_two_pairs() -> List<Panel> {
+  var found = List<Panel>()
+  for second in 2..wheel_count by 2 {
+    for first in 0..second by 2 {
+      found.push(Panel(arrays.map([first, first + 1, second, second + 1], at => Wheel.all[at])))
+    }
+  }
+
+  found
+}
+
+fn Panel.new(wheels: [Wheel; needed_wheels]) -> Panel {
+  var period = 1
+  for wheel in wheels { period *= wheel.teeth }
+  Panel { wheels, weights: arrays.map(wheels, wheel => weight(wheel, period)), period: u32(period) }
+}
+
+// This only runs when the program is built, so it can try each multiple in turn.
+fn weight(wheel: Wheel, period: Int) -> u32 {
+  others = period / wheel.teeth
+  for multiple in others..period by others {
+    if multiple % wheel.teeth == 1 { return u32(multiple) }
+  }
+
+  panic("two wheels' tooth counts share a factor")
+}
+
+// Returns the day that puts the panel's wheels where they are, unless it's beyond the calendar.
+pub fn Panel.proposal(self, orrery: Orrery) -> Day? {
+  var sum: u32 = 0
+  for at, wheel in @wheels { sum += @weights[at] * u32(orrery.position(wheel)) }
+  Day.of(sum % @period)
+}
+
+// Returns the day that at most three wheels are against, or none if there's no such day.
+pub fn find_day(orrery: Orrery) -> Day? {
+  claim if result is some(day) { orrery.wheels_against(day) <= nudge_limit }
+  claim never allocates
+
+  for panel in panels {
+    if panel.proposal(orrery) is some(day) and orrery.wheels_against(day) <= nudge_limit {
+      return day
+    }
+  }
+
+  none
+}
