@@ -2,6 +2,8 @@
 import cli
 import io
 import system
+import ./reader
+import ./report
 import ./wheels { Orrery }
 import ./words
 
@@ -9,9 +11,11 @@ import ./words
 type Command =
   // print the positions for a date, after nudges like mars+3
   | crank(date: Text, nudges: List<Text>)
+  | read(positions: List<Int>)  // find the date and the nudged wheels, from ten positions
 
 Command is cli.Cli
 
+const no_date_exit_code: u8 = 1
 const usage_exit_code: u8 = 2
 
 fn crank(date: Str, nudges: [Text]) -> u8 {
@@ -25,9 +29,16 @@ fn crank(date: Str, nudges: [Text]) -> u8 {
   0
 }
 
+fn read(positions: [Int]) -> u8 {
+  reading = reader.read(words.parse_positions(positions))
+  Console.print(report.verdict(reading))
+  if reading is none { no_date_exit_code } else { 0 }
+}
+
 fn run(command: Command) -> u8 {
   match command {
     :crank(date, nudges) => crank(date, nudges)
+    :read(positions) => read(positions)
   }
 }
 

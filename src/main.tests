@@ -27,3 +27,37 @@ test "crank refuses a bad date or nudge" with scenarios {
     )
   })
 }
+
+// The positions for 1969-07-20 are 21 37 32 38 20 45 52 23 51 20.
+test "read names the date and the culprits, or says that no date fits" with scenarios {
+  with_tool(() => {
+    expect run_command("read 21 37 32 38 20 45 52 23 51 20")
+      == CommandResult { stdout: "The date is 1969-07-20 (day 718997). All 10 wheels agree.\n" }
+
+    three_culprits = """
+      The date is 1969-07-20 (day 718997). 7 of the 10 wheels agree.
+        Venus was nudged 10 teeth back.
+        Mars was nudged 3 teeth forward.
+        Saturn was nudged 1 tooth forward.
+
+      """
+    expect run_command("read 21 27 32 41 20 45 0 23 51 20")
+      == CommandResult { stdout: three_culprits }
+
+    no_date = "No date fits: more than 3 wheels must have been nudged.\n"
+    expect run_command("read 21 27 32 41 20 45 0 23 51 21")
+      == CommandResult { exit_code: 1, stdout: no_date }
+  })
+}
+
+test "read refuses positions that the wheels can't show" with scenarios {
+  with_tool(() => {
+    expect run_command("read") == refusal("expected 10 positions, but got 0")
+    expect run_command("read 0 0 0 0 0 0 0 0 0 0 0") == refusal("expected 10 positions, but got 11")
+    expect run_command("read 41 0 0 0 0 0 0 0 0 0")
+      == refusal("Mercury's position has to be from 0 to 40")
+    expect run_command("read 0 0 0 0 0 0 0 0 0 -1")
+      == refusal("Pluto's position has to be from 0 to 66")
+    expect run_command("read 0 0 0 0 0 0 0 0 0 x").exit_code == 2
+  })
+}

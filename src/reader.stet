@@ -7,6 +7,24 @@
 import arrays
 import ./wheels { Day, Orrery, Wheel, needed_wheels, nudge_limit, wheel_count }
 
+// A wheel is a culprit if its offset isn't 0. The offsets are in the order of `Wheel`.
+pub data Reading { day: Day, offsets: [Int; wheel_count] }
+
+// Returns none if no day fits.
+pub fn read(orrery: Orrery) -> Reading? {
+  claim if result is some(reading) { orrery.wheels_against(reading.day) <= nudge_limit }
+  claim if result is some(reading) {
+    every wheel: Wheel {
+      reading.offsets[Int(wheel)] == orrery.offset(wheel, reading.day)
+    }
+  }
+
+  day = try find_day(orrery)
+  var offsets = [0; wheel_count]
+  for at, wheel in Wheel.all { offsets[at] = orrery.offset(wheel, day) }
+  Reading { day, offsets }
+}
+
 // The panel's wheels come back to the same positions every `period` days. A wheel's weight leaves a
 // remainder of 1 on that wheel, and of 0 on the other three.
 pub type Panel {
@@ -52,7 +70,7 @@ pub fn Panel.proposal(self, orrery: Orrery) -> Day? {
 }
 
 // Returns the day that at most three wheels are against, or none if there's no such day.
-pub fn find_day(orrery: Orrery) -> Day? {
+fn find_day(orrery: Orrery) -> Day? {
   claim if result is some(day) { orrery.wheels_against(day) <= nudge_limit }
   claim never allocates
 

@@ -62,20 +62,24 @@ test "each weight counts on its own wheel alone, and their sum can't overflow" {
 }
 
 test "an untouched orrery reads back its day" (day: Day) {
-  expect find_day(Orrery.cranked_to(day)) == day
+  expect read(Orrery.cranked_to(day)) == Reading { day, offsets: [0; 10] }
 }
 
-test "the day is found whichever three wheels or fewer are nudged" (day: Day, seed: Int) {
+test "the reading is exact whichever three wheels or fewer are nudged" (day: Day, seed: Int) {
   var rng = random.new(seed)
   for chosen in 0..1 << wheel_count {
     if chosen.count_ones() > 3 { continue }
 
-    var orrery = Orrery.cranked_to(day)
+    var orrery = Orrery.cranked_to(day), offsets = [0; 10]
     for at, wheel in Wheel.all {
-      if (chosen >> at) & 1 == 1 { orrery.nudge(wheel, 1 + rng.below(wheel.teeth - 1)) }
+      if (chosen >> at) & 1 == 0 { continue }
+      forward = 1 + rng.below(wheel.teeth / 2)
+      back = 1 + rng.below((wheel.teeth - 1) / 2)
+      offsets[at] = if rng.chance(0.5) { forward } else { -back }
+      orrery.nudge(wheel, offsets[at])
     }
 
-    expect find_day(orrery) == day
+    expect read(orrery) == Reading { day, offsets }
   }
 }
 

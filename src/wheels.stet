@@ -42,6 +42,23 @@ pub fn Orrery.cranked_to(day: Day) -> Orrery {
   Orrery { positions }
 }
 
+pub data NoSuchTooth { wheel: Wheel }
+
+pub fn Orrery.showing(shown: [Int; wheel_count]) -> Orrery {
+  claim fails == any wheel: Wheel { not (0 <= shown[Int(wheel)] < wheel.teeth) }
+  claim if succeeds {
+    every wheel: Wheel { result.position(wheel) == shown[Int(wheel)] }
+  }
+
+  var positions = [u8(0); wheel_count]
+  for at, wheel in Wheel.all {
+    if not (0 <= shown[at] < wheel.teeth) { fail NoSuchTooth { wheel } }
+    positions[at] = u8(shown[at])
+  }
+
+  Orrery { positions }
+}
+
 pub fn Orrery.position(self, wheel: Wheel) -> Int { @positions[Int(wheel)] }
 
 // Counts the wheels that aren't where this day would put them.
@@ -51,6 +68,17 @@ pub fn Orrery.wheels_against(self, day: Day) -> Int {
   var count = 0
   for wheel in Wheel.all { count += Int(@position(wheel) != day % wheel.teeth) }
   count
+}
+
+// How many teeth the wheel is ahead of where this day would put it, or behind if that's negative.
+// It goes the shorter way round, and forward on a tie.
+pub fn Orrery.offset(self, wheel: Wheel, day: Day) -> Int {
+  claim (day + result).floor_mod(wheel.teeth) == @position(wheel)
+  claim -wheel.teeth < 2 * result <= wheel.teeth
+  claim (result == 0) == (@position(wheel) == day % wheel.teeth)
+
+  ahead = (@position(wheel) - day).floor_mod(wheel.teeth)
+  if 2 * ahead > wheel.teeth { ahead - wheel.teeth } else { ahead }
 }
 
 // Turns one wheel by itself. A negative number of teeth turns it back.

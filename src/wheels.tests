@@ -26,3 +26,10 @@ test "a nudge wraps around in both directions, however large it is" {
   orrery.nudge(:pluto, Int.max_value())
   expect orrery.positions == [40, 2, 0, 11, 0, 0, 0, 0, 0, 42]
 }
+
+test "an offset goes the shorter way round, and forward on a tie" {
+  (teeth, expected) = each((25, 25), (26, 26), (-26, 26), (27, -25), (52, 0), (-53, -1))
+  var orrery = Orrery.cranked_to(1000)
+  orrery.nudge(:jupiter, teeth)
+  expect orrery.offset(:jupiter, 1000) == expected
+}

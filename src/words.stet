@@ -1,10 +1,15 @@
 // Reads what the user types. The words are checked here, and nowhere else.
 import ./calendar
-import ./wheels { Day, Wheel }
+import ./wheels { Day, Orrery, Wheel, wheel_count }
 
 pub data Nudge { wheel: Wheel, teeth: Int }
 
-pub type Mistake = bad_date(Text) | bad_nudge(Text) | unknown_wheel(Text)
+pub type Mistake =
+  | bad_date(Text)
+  | bad_nudge(Text)
+  | unknown_wheel(Text)
+  | wrong_position_count(Int)
+  | no_such_tooth(Wheel)
 
 pub fn Mistake.message(self) -> Text {
   match self {
@@ -13,6 +18,8 @@ pub fn Mistake.message(self) -> Text {
     :unknown_wheel(word) => {
       "there's no wheel called \"{word}\", only {Wheel.all.map(wheel => wheel.name).join(", ")}"
     }
+    :wrong_position_count(count) => "expected {wheel_count} positions, but got {count}"
+    :no_such_tooth(wheel) => "{wheel.title}'s position has to be from 0 to {wheel.teeth - 1}"
   }
 }
 
@@ -27,6 +34,14 @@ pub fn parse_nudge(word: Str) -> Nudge {
   name = word[..sign_at]
   wheel = Wheel.from_name(name.lower_ascii()) else fail Mistake.unknown_wheel(name)
   Nudge { wheel, teeth }
+}
+
+pub fn parse_positions(numbers: [Int]) -> Orrery {
+  if numbers.size != wheel_count { fail Mistake.wrong_position_count(numbers.size) }
+
+  var shown = [0; wheel_count]
+  shown.copy_from(numbers)
+  Orrery.showing(shown) catch e { fail Mistake.no_such_tooth(e.wheel) }
 }
 
 test "a nudge is a wheel and a signed number" {

@@ -1,0 +1,25 @@
+// Puts the reader's findings into words.
+import ./calendar
+import ./reader { Reading }
+import ./wheels { Wheel, nudge_limit, wheel_count }
+
+pub fn verdict(found: Reading?) -> Text {
+  reading = found else return "No date fits: more than {nudge_limit} wheels must have been nudged."
+
+  support = reading.offsets.count(offset => offset == 0)
+  var text = "The date is {calendar.date_of(reading.day)} (day {reading.day}). "
+  if support == wheel_count { return text + "All {wheel_count} wheels agree." }
+
+  text.add("{support} of the {wheel_count} wheels agree.")
+  for at, offset in reading.offsets {
+    if offset != 0 {
+      text.add("\n  {Wheel.all[at].title} was nudged {movement(offset)}.")
+    }
+  }
+
+  text
+}
+
+fn movement(offset: Int) -> Text {
+  "{offset.abs().with_noun("tooth", "teeth")} {if offset > 0 { "forward" } else { "back" }}"
+}
