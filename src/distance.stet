@@ -1,0 +1,98 @@
+// Why three nudges can't disguise a day: any two days differ on at least seven wheels.
+import ./reader
+import ./wheels { Day, Orrery, Wheel, nudge_limit, wheel_count }
+
+// If at most three wheels are out of place, the reader never names a wrong day.
+pub proof fn never_misled(orrery: Orrery, day: Day) {
+  require orrery.wheels_against(day) <= nudge_limit
+  claim if reader.read(orrery) is some(reading) { reading.day == day }
+
+  if reader.read(orrery) is some(reading) { only_one_day_fits(orrery, day, reading.day) }
+}
+
+// No positions are within three nudges of two different days.
+pub proof fn only_one_day_fits(orrery: Orrery, a: Day, b: Day) {
+  require orrery.wheels_against(a) <= nudge_limit, orrery.wheels_against(b) <= nudge_limit
+  claim a == b
+
+  // A wheel that's against neither day turns a whole number of times between them. At least four
+  // wheels are like that, which would put the days further apart than the calendar is long.
+  if a != b {
+    (early, late) = (min(a, b), max(a, b))
+    others_divide_the_gap(orrery, early, late, wheel_count)
+    multiple_is_large(late - early, wheel_count)
+  }
+}
+
+proof fn others_divide_the_gap(orrery: Orrery, early: Day, late: Day, first_wheels: Int) {
+  require early < late, 0 <= first_wheels <= wheel_count
+  claim divisor_count(late - early, first_wheels)
+      + Wheel.all[..first_wheels].count(wheel => orrery.position(wheel) != early % wheel.teeth)
+      + Wheel.all[..first_wheels].count(wheel => orrery.position(wheel) != late % wheel.teeth)
+    >= first_wheels
+  decreases first_wheels
+
+  if first_wheels > 0 {
+    last = Wheel.all[first_wheels - 1]
+    others_divide_the_gap(orrery, early, late, first_wheels - 1)
+    prove if early % last.teeth == late % last.teeth { (late - early) % last.teeth == 0 } by {
+      cases last
+    }
+  }
+}
+
+// Counts the wheels, among the first few, that make a whole number of turns in this many days.
+spec fn divisor_count(days: Int, first_wheels: Int) -> Int {
+  claim 0 <= result <= max(first_wheels, 0)
+
+  if not (0 < first_wheels <= wheel_count) { return 0 }
+  divisor_count(days, first_wheels - 1) + Int(days % Wheel.all[first_wheels - 1].teeth == 0)
+}
+
+// The product of that many of the smallest tooth counts, up to four of them.
+spec fn least_product(count: Int) -> Int {
+  match count {
+    0 => 1
+    1 => 41
+    2 => 41 * 43
+    3 => 41 * 43 * 45
+    else => 41 * 43 * 45 * 47
+  }
+}
+
+proof fn multiple_is_large(days: Int, first_wheels: Int) {
+  require days > 0, 0 <= first_wheels <= wheel_count
+  claim days >= least_product(divisor_count(days, first_wheels))
+  decreases first_wheels
+
+  if first_wheels > 0 {
+    last = Wheel.all[first_wheels - 1]
+    if days % last.teeth == 0 {
+      turns = days / last.teeth
+      same_divisors(turns, last, first_wheels - 1)
+      multiple_is_large(turns, first_wheels - 1)
+      prove days >= least_product(divisor_count(days, first_wheels)) by { cases last }
+    } else {
+      multiple_is_large(days, first_wheels - 1)
+    }
+  }
+}
+
+proof fn same_divisors(turns: Int, wheel: Wheel, first_wheels: Int) {
+  require turns > 0, 0 <= first_wheels <= Int(wheel)
+  claim divisor_count(turns * wheel.teeth, first_wheels) == divisor_count(turns, first_wheels)
+  decreases first_wheels
+
+  if first_wheels > 0 {
+    coprime(turns, wheel, Wheel.all[first_wheels - 1])
+    same_divisors(turns, wheel, first_wheels - 1)
+  }
+}
+
+proof fn coprime(turns: Int, wheel: Wheel, other: Wheel) {
+  require turns > 0, wheel != other
+  claim ((turns * wheel.teeth) % other.teeth == 0) == (turns % other.teeth == 0) by {
+    cases wheel
+    cases other
+  }
+}
