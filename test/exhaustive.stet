@@ -1,0 +1,55 @@
+// Sweeps that are too long for an unoptimized test. Nothing proves that the reader finds a day that
+// fits, so the first sweep covers it: src/reader.tests shows that some panel is always untouched,
+// and this shows that an untouched panel is right on every day.
+import /src/reader { Reading }
+import /src/wheels { Day, Orrery, Wheel, calendar_days, wheel_count }
+
+fn check_every_day() {
+  for day in 0..calendar_days {
+    orrery = Orrery.cranked_to(day)
+    if reader.read(orrery) != (Reading { day, offsets: [0; wheel_count] }) {
+      panic("day {day} doesn't read back")
+    }
+
+    for panel in reader.panels {
+      if panel.proposal(orrery) != day { panic("{panel.wheels} is wrong on day {day}") }
+    }
+  }
+}
+
+// Checks this orrery, and each way to nudge up to `more` of the wheels from `first_wheel` on.
+// Returns the number of orreries that it checked.
+fn check_nudges(orrery: Orrery, expected: Reading, first_wheel: Int, more: Int) -> Int {
+  if reader.read(orrery) != expected {
+    panic("day {expected.day} with {expected.offsets} is misread")
+  }
+
+  if more == 0 { return 1 }
+
+  var checked = 1
+  for at in first_wheel..wheel_count {
+    wheel = Wheel.all[at]
+    for teeth in -((wheel.teeth - 1) / 2)..=wheel.teeth / 2 {
+      if teeth == 0 { continue }
+      var nudged = orrery, reading = expected
+      nudged.nudge(wheel, teeth)
+      reading.offsets[at] = teeth
+      checked += check_nudges(nudged, reading, at + 1, more - 1)
+    }
+  }
+
+  checked
+}
+
+fn check_every_tampering(day: Day) {
+  checked = check_nudges(Orrery.cranked_to(day), Reading { day, offsets: [0; wheel_count] }, 0, 3)
+  if checked != 15_625_732 {
+    panic("checked {checked} tamperings, which isn't all of them")
+  }
+}
+
+fn main() {
+  check_every_day()
+  check_every_tampering(0)
+  check_every_tampering(calendar_days - 1)
+}
