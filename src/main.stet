@@ -4,7 +4,8 @@ import io
 import system
 import ./reader
 import ./report
-import ./wheels { Orrery }
+import ./trials { NudgeCount }
+import ./wheels { Orrery, wheel_count }
 import ./words
 
 // An orrery that keeps its date as remainders on ten wheels, and can tell which ones you nudged.
@@ -12,8 +13,18 @@ type Command =
   // print the positions for a date, after nudges like mars+3
   | crank(date: Text, nudges: List<Text>)
   | read(positions: List<Int>)  // find the date and the nudged wheels, from ten positions
+  | trials(Trials)              // tamper at random many times, and score the readings
+
+data Trials {
+  count: TrialCount = 100_000,  // how many trials to run
+  nudged: NudgeCount?,  // nudge this many wheels each time, and not each number from 0 to 10
+  seed: Int?,  // repeat an earlier run
+}
+
+type TrialCount = Int where it >= 1
 
 Command is cli.Cli
+Trials is cli.Cli
 
 const no_date_exit_code: u8 = 1
 const usage_exit_code: u8 = 2
@@ -35,10 +46,27 @@ fn read(positions: [Int]) -> u8 {
   if reading is none { no_date_exit_code } else { 0 }
 }
 
+fn run_trials(options: Trials) -> u8 {
+  seed = options.seed else Random.below(1_000_000)
+  nudge_counts: List<NudgeCount> = match options.nudged {
+    some(nudged) => [nudged]
+    none => List.filled_by(wheel_count + 1, nudged => nudged)
+  }
+
+  start = Clock.monotonic()
+  scores = trials.run(options.count, nudge_counts, seed)
+  seconds = (Clock.monotonic() - start).float_seconds()
+  Console.print(report.scoreboard(scores))
+  Console.print("{options.count.with_noun("trial")} in {seconds.to_fixed(3)} s, with seed {seed}.")
+  if scores.any(score => score.breaks_guarantee()) { panic("a trial within the limit was misread") }
+  0
+}
+
 fn run(command: Command) -> u8 {
   match command {
     :crank(date, nudges) => crank(date, nudges)
     :read(positions) => read(positions)
+    :trials(options) => run_trials(options)
   }
 }
 

@@ -61,3 +61,25 @@ test "read refuses positions that the wheels can't show" with scenarios {
     expect run_command("read 0 0 0 0 0 0 0 0 0 x").exit_code == 2
   })
 }
+
+test "trials scores each number of nudged wheels, or just one" with scenarios {
+  with_tool(() => {
+    expected = """
+      nudged  trials  exact  no date fits  fooled
+           3   1,000  1,000             0       0
+      1,000 trials in 0.000 s, with seed 7.
+
+      """
+    expect run_command("trials --count 1000 --nudged 3 --seed 7")
+      == CommandResult { stdout: expected }
+
+    lines = run_command("trials --count 22 --seed 7").stdout.lines().map(line => Text(line))
+    expect lines.size == 13
+    expect lines[1] == "     0       2      2             0       0"
+    expect lines[11] == "    10       2      0             2       0"
+
+    for bad in ["--count 0", "--nudged 11", "--nudged=-1"] {
+      expect run_command("trials {bad}").exit_code == 2
+    }
+  })
+}

@@ -1,6 +1,8 @@
 // Puts the reader's findings into words.
+import unicode
 import ./calendar
 import ./reader { Reading }
+import ./trials { Score }
 import ./wheels { Wheel, nudge_limit, wheel_count }
 
 pub fn verdict(found: Reading?) -> Text {
@@ -22,4 +24,14 @@ pub fn verdict(found: Reading?) -> Text {
 
 fn movement(offset: Int) -> Text {
   "{offset.abs().with_noun("tooth", "teeth")} {if offset > 0 { "forward" } else { "back" }}"
+}
+
+pub fn scoreboard(scores: [Score]) -> Text {
+  var rows: List<List<Text>> = [["nudged", "trials", "exact", "no date fits", "fooled"]]
+  for score in scores {
+    counts = [score.nudged, score.total(), score.exact, score.no_date, score.fooled]
+    rows.push(counts.map(count => count.with_commas()))
+  }
+
+  unicode.format_table(rows, [unicode.Align.right; 5]).trim_end()
 }

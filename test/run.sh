@@ -12,3 +12,16 @@ expect_equal "$("$PROGRAM" crank 0001-02-20 mars-4)" '9 7 5 46 1 50 50 50 50 50'
 expect_equal "$("$PROGRAM" read $("$PROGRAM" crank 9999-12-31 pluto-2))" \
 'The date is 9999-12-31 (day 3652058). 9 of the 10 wheels agree.
   Pluto was nudged 2 teeth back.'
+
+# The spec allows seconds for 100,000 trials. A search of the calendar would take minutes.
+timeout 5 "$PROGRAM" trials --nudged 3 > scores
+expect_equal "$(sed -n 2p scores | tr -s ' ')" ' 3 100,000 100,000 0 0'
+
+timeout 5 "$PROGRAM" trials > scores
+grep -q '^100,000 trials in' scores
+
+# A seed repeats its run, including the few trials that pass for another day.
+"$PROGRAM" trials --nudged 4 --seed 1 | sed -n 2p > first
+"$PROGRAM" trials --nudged 4 --seed 1 | sed -n 2p > second
+cmp first second
+awk '{ exit !($3 == 0 && $5 > 0) }' first

@@ -1,0 +1,62 @@
+// Tampers with orreries at random, and scores the reader against what was really done.
+import random
+import ./reader { Reading }
+import ./wheels { Orrery, Wheel, calendar_days, nudge_limit, wheel_count }
+
+pub type NudgeCount = Int where 0 <= it <= wheel_count
+
+// How the trials with one number of nudged wheels ended.
+pub data Score { nudged: NudgeCount, exact: Int = 0, no_date: Int = 0, fooled: Int = 0 }
+
+pub fn Score.total(self) -> Int { @exact + @no_date + @fooled }
+
+// Only a bug could make this true.
+pub fn Score.breaks_guarantee(self) -> Bool { @nudged <= nudge_limit and @exact != @total() }
+
+// Shares the trials as evenly as possible among these numbers of nudged wheels.
+pub fn run(count: Int, nudge_counts: [NudgeCount], seed: Int) -> List<Score> {
+  require count >= 0
+
+  var rng = random.new(seed), scores = List<Score>()
+  for at, nudged in nudge_counts {
+    share = count / nudge_counts.size + Int(at < count % nudge_counts.size)
+    var score = Score { nudged }
+    for _ in 0..share {
+      (orrery, truth) = tampered(edit rng, nudged)
+      score.record(reader.read(orrery), truth)
+    }
+
+    scores.push(score)
+  }
+
+  scores
+}
+
+fn Score.record(edit self, found: Reading?, truth: Reading) {
+  match found {
+    none => @no_date += 1
+    some(reading) if reading == truth => @exact += 1
+    some(_) => @fooled += 1
+  }
+}
+
+// Returns an orrery on a random day with exactly this many wheels moved, and what was done to it.
+fn tampered(edit rng: random.Rng, nudged: NudgeCount) -> (Orrery, Reading) {
+  var truth = Reading { day: rng.below(calendar_days), offsets: [0; wheel_count] }
+  var orrery = Orrery.cranked_to(truth.day), order = Wheel.all
+  for done in 0..nudged {
+    order.swap(done, done + rng.below(wheel_count - done))
+    wheel = order[done]
+    teeth = random_movement(edit rng, wheel)
+    orrery.nudge(wheel, teeth)
+    truth.offsets[Int(wheel)] = teeth
+  }
+
+  (orrery, truth)
+}
+
+// Picks any other tooth, and returns the shorter way to it.
+fn random_movement(edit rng: random.Rng, wheel: Wheel) -> Int {
+  teeth = rng.below(wheel.teeth - 1) - (wheel.teeth - 1) / 2
+  teeth + Int(teeth >= 0)
+}
