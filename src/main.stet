@@ -12,8 +12,12 @@ import ./words
 type Command =
   // print the positions for a date, after nudges like mars+3
   | crank(date: Text, nudges: List<Text>)
-  | read(positions: List<Int>)  // find the date and the nudged wheels, from ten positions
-  | trials(Trials)              // tamper at random many times, and score the readings
+  | read(positions: List<Int>, Read)  // find the date and the nudged wheels, from ten positions
+  | trials(Trials)                    // tamper at random many times, and score the readings
+
+data Read {
+  explain: Bool,  // show each reconstruction, and the wheels' vote on it
+}
 
 data Trials {
   count: TrialCount = 100_000,  // how many trials to run
@@ -24,6 +28,7 @@ data Trials {
 type TrialCount = Int where it >= 1
 
 Command is cli.Cli
+Read is cli.Cli
 Trials is cli.Cli
 
 const no_date_exit_code: u8 = 1
@@ -40,8 +45,11 @@ fn crank(date: Str, nudges: [Text]) -> u8 {
   0
 }
 
-fn read(positions: [Int]) -> u8 {
-  reading = reader.read(words.parse_positions(positions))
+fn read(positions: [Int], options: Read) -> u8 {
+  orrery = words.parse_positions(positions)
+  if options.explain { Console.print(report.working(orrery)) }
+
+  reading = reader.read(orrery)
   Console.print(report.verdict(reading))
   if reading is none { no_date_exit_code } else { 0 }
 }
@@ -65,7 +73,7 @@ fn run_trials(options: Trials) -> u8 {
 fn run(command: Command) -> u8 {
   match command {
     :crank(date, nudges) => crank(date, nudges)
-    :read(positions) => read(positions)
+    :read(positions, options) => read(positions, options)
     :trials(options) => run_trials(options)
   }
 }

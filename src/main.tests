@@ -50,6 +50,30 @@ test "read names the date and the culprits, or says that no date fits" with scen
   })
 }
 
+test "read --explain shows each panel's day and its votes" with scenarios {
+  with_tool(() => {
+    expected = """
+      these four wheels            point to    wheels that agree
+      Mercury Venus Earth Mars     1317-11-30  ####...... 4
+      Mercury Venus Ceres Jupiter  1969-07-20  #########. 9
+      Earth Mars Ceres Jupiter     8562-01-17  ####...... 4
+      Mercury Venus Saturn Uranus  1969-07-20  #########. 9
+      Earth Mars Saturn Uranus     1584-04-14  ####...... 4
+      Ceres Jupiter Saturn Uranus  1969-07-20  #########. 9
+      Mercury Venus Neptune Pluto  1969-07-20  #########. 9
+      Earth Mars Neptune Pluto     past 9999
+      Ceres Jupiter Neptune Pluto  1969-07-20  #########. 9
+      Saturn Uranus Neptune Pluto  1969-07-20  #########. 9
+      A date needs 7 wheels to win.
+      The date is 1969-07-20 (day 718997). 9 of the 10 wheels agree.
+        Mars was nudged 3 teeth forward.
+
+      """
+    expect run_command("read --explain 21 37 32 41 20 45 52 23 51 20")
+      == CommandResult { stdout: expected }
+  })
+}
+
 test "read refuses positions that the wheels can't show" with scenarios {
   with_tool(() => {
     expect run_command("read") == refusal("expected 10 positions, but got 0")

@@ -3,7 +3,7 @@ import unicode
 import ./calendar
 import ./reader { Reading }
 import ./trials { Score }
-import ./wheels { Wheel, nudge_limit, wheel_count }
+import ./wheels { Orrery, Wheel, nudge_limit, wheel_count }
 
 pub fn verdict(found: Reading?) -> Text {
   reading = found else return "No date fits: more than {nudge_limit} wheels must have been nudged."
@@ -24,6 +24,28 @@ pub fn verdict(found: Reading?) -> Text {
 
 fn movement(offset: Int) -> Text {
   "{offset.abs().with_noun("tooth", "teeth")} {if offset > 0 { "forward" } else { "back" }}"
+}
+
+// Shows the vote. It lists every panel, though the reader stops at the first whose day wins.
+pub fn working(orrery: Orrery) -> Text {
+  votes_to_win = wheel_count - nudge_limit
+  var rows: List<List<Text>> = [["these four wheels", "point to", "wheels that agree"]]
+  for panel in reader.panels {
+    names = panel.wheels.map(wheel => wheel.title).join(" ")
+    day = panel.proposal(orrery) else {
+      rows.push([names, "past 9999"])
+      continue
+    }
+
+    votes = wheel_count - orrery.wheels_against(day)
+    rows.push([
+      names,
+      "{calendar.date_of(day)}",
+      "{"#".repeat(votes).pad_end(wheel_count, '.')} {votes}",
+    ])
+  }
+
+  unicode.format_table(rows, []) + "A date needs {votes_to_win} wheels to win."
 }
 
 pub fn scoreboard(scores: [Score]) -> Text {
