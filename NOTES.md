@@ -12,3 +12,10 @@
 4. It says that no date fits when, and only when, every date would need more than three nudges.
 5. It doesn't peek: its answer depends on the wheels' positions and nothing else.
 6. It never searches the calendar day by day, so 100,000 trial tamperings take seconds at most.
+
+## Other rules that a user would notice
+- `play` starts on 1969-07-20, and only greets and prompts if its input is a terminal.
+- In `play`, a line with a mistake changes nothing. It's reported on standard error, the game goes
+  on, and the exit code is still 0.
+- In `play`, `read` leaves the wheels where they are. `repair` moves them to the date that was read,
+  even a wrong one, which is then the game's date. If no date fits, it moves nothing.

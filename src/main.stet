@@ -4,12 +4,14 @@ import io
 import system
 import ./reader
 import ./report
+import ./session { Session }
 import ./trials { NudgeCount }
 import ./wheels { Orrery, wheel_count }
-import ./words
+import ./words { Mistake }
 
 // An orrery that keeps its date as remainders on ten wheels, and can tell which ones you nudged.
 type Command =
+  | play  // crank it, nudge it and hand it back, a line at a time
   // print the positions for a date, after nudges like mars+3
   | crank(date: Text, nudges: List<Text>)
   | read(positions: List<Int>, Read)  // find the date and the nudged wheels, from ten positions
@@ -32,7 +34,31 @@ Read is cli.Cli
 Trials is cli.Cli
 
 const no_date_exit_code: u8 = 1
-const usage_exit_code: u8 = 2
+const error_exit_code: u8 = 2
+
+fn complain(mistake: Mistake) {
+  Log.line("orrery: {system.unquoted_line(mistake.message())}")
+}
+
+fn play() -> u8 {
+  var game = Session()
+  is_interactive = Terminal.is_terminal(:input)
+  if is_interactive { Console.print("{game.view()}\n\n{session.help}") }
+
+  loop {
+    if is_interactive { io.write_stdout("> ") }
+    line = io.read_stdin_line(system.no_limit) else return 0
+    if line.trim().is_empty() { continue }
+
+    order = words.parse_order(line.utf8_lossy()) catch mistake {
+      complain(mistake)
+      continue
+    }
+
+    reply = game.obey(order) else return 0
+    Console.print(reply)
+  }
+}
 
 fn crank(date: Str, nudges: [Text]) -> u8 {
   var orrery = Orrery.cranked_to(words.parse_day(date))
@@ -72,6 +98,7 @@ fn run_trials(options: Trials) -> u8 {
 
 fn run(command: Command) -> u8 {
   match command {
+    :play => play()
     :crank(date, nudges) => crank(date, nudges)
     :read(positions, options) => read(positions, options)
     :trials(options) => run_trials(options)
@@ -80,7 +107,12 @@ fn run(command: Command) -> u8 {
 
 fn main() -> u8 {
   command = cli.read<Command>("orrery") catch e { return cli.report(e) }
-  run(command) catch mistake {
-    io.report(usage_exit_code, "orrery: {system.unquoted_line(mistake.message())}")
+  run(command) catch e {
+    match e {
+      Mistake(mistake) => complain(mistake)
+      io.Error(reason) => Log.line("orrery: {reason}")
+    }
+
+    error_exit_code
   }
 }

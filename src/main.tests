@@ -1,5 +1,5 @@
 // These tests run the real main on a simulated machine.
-import server/scenarios { CommandResult, run_command }
+import server/scenarios { CommandResult, becomes_true, run_command, start_command }
 
 fn with_tool(scene: fn()) { scenarios.run(main, autostart: false, scene) }
 
@@ -105,5 +105,34 @@ test "trials scores each number of nudged wheels, or just one" with scenarios {
     for bad in ["--count 0", "--nudged 11", "--nudged=-1"] {
       expect run_command("trials {bad}").exit_code == 2
     }
+  })
+}
+
+test "play follows a script, and a line with a mistake changes nothing" with scenarios {
+  with_tool(() => {
+    script = "crank 2027-01-06\n\nnudge earth-2\nnudge mars+1 venus\nread\nquit\nhelp\n"
+    played = run_command("play", input: script)
+    expect played.exit_code == 0
+    expect played.stderr == "orrery: \"venus\" isn't a nudge, such as mars+3 or venus-10\n"
+
+    ending = """
+      The date is 2027-01-06 (day 739986). 9 of the 10 wheels agree.
+        Earth was nudged 2 teeth back.
+      It's right. It takes 4 wheels to fool it, if you can find how.
+
+      """
+    expect played.stdout.ends_with(ending)
+    expect run_command("play", input: "") == CommandResult {}
+  })
+}
+
+test "on a terminal, play prompts and answers each line as it's typed" with scenarios {
+  with_tool(() => {
+    game = start_command("play", has_terminal: true)
+    expect becomes_true(1s, () => game.terminal_output().ends_with("> "))
+    game.type_text("explain\r")
+    expect becomes_true(1s, () => game.terminal_output().contains("A date needs 7 wheels to win."))
+    game.type_text("quit\r")
+    expect game.wait_for_exit(1s) == 0
   })
 }

@@ -4,7 +4,11 @@ import ./wheels { Day, Orrery, Wheel, wheel_count }
 
 pub data Nudge { wheel: Wheel, teeth: Int }
 
+// A line of the game.
+pub type Order = crank(Day) | nudge(List<Nudge>) | read | explain | repair | show | help | quit
+
 pub type Mistake =
+  | bad_order
   | bad_date(Text)
   | bad_nudge(Text)
   | unknown_wheel(Text)
@@ -13,6 +17,7 @@ pub type Mistake =
 
 pub fn Mistake.message(self) -> Text {
   match self {
+    :bad_order => "try crank DATE, nudge mars+3, read, explain, repair, show, help or quit"
     :bad_date(word) => "\"{word}\" isn't a date from 0001-01-01 to 9999-12-31"
     :bad_nudge(word) => "\"{word}\" isn't a nudge, such as mars+3 or venus-10"
     :unknown_wheel(word) => {
@@ -42,6 +47,27 @@ pub fn parse_positions(numbers: [Int]) -> Orrery {
   var shown = [0; wheel_count]
   shown.copy_from(numbers)
   Orrery.showing(shown) catch e { fail Mistake.no_such_tooth(e.wheel) }
+}
+
+pub fn parse_order(line: Str) -> Order {
+  typed = line.lower_ascii()
+  parts = typed.words().list()
+  match parts {
+    ["crank", date] => :crank(parse_day(date))
+    ["nudge", _, ..] => :nudge(parts[1..].map(word => parse_nudge(word)))
+    ["read"] => :read
+    ["explain"] => :explain
+    ["repair"] => :repair
+    ["show"] => :show
+    ["help"] => :help
+    ["quit"] => :quit
+    else => fail Mistake.bad_order
+  }
+}
+
+test "an order may have any case and spacing, but no words too many or too few" {
+  expect parse_order("  Crank\t0001-01-02 ") == :crank(1)
+  expect parse_order(each("", "crank", "nudge", "read it", "dance")) fails :bad_order
 }
 
 test "a nudge is a wheel and a signed number" {

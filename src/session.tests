@@ -1,0 +1,37 @@
+fn Session.enter(edit self, line: Str) -> Text { @obey(words.parse_order(line)) else "" }
+
+test "nudges add up, and cranking clears them" {
+  var session = Session()
+  expect session.enter("nudge mars+3 venus-1 pluto+67").contains("1969-07-20, with 2 wheels nudged")
+  expect session.enter("nudge mars-3").contains("with 1 wheel nudged")
+  expect session.enter("crank 2000-01-01").contains("2000-01-01, with 0 wheels nudged")
+}
+
+test "read leaves the wheels alone, and repair puts them right" {
+  var session = Session()
+  _ = session.enter("nudge mars+3 venus-1 pluto+30")
+  before = session.orrery
+  expect session.enter("read").contains("It's right.")
+  expect session.orrery == before
+  _ = session.enter("repair")
+  expect session == Session()
+}
+
+test "an orrery that no date fits says so, and can't repair itself" {
+  var session = Session()
+  _ = session.enter("nudge mercury+1 venus+1 earth+1 mars+1")
+  before = session.orrery
+  expect session.enter("read").contains("No date fits")
+  expect session.enter("repair").contains("No date fits")
+  expect session.orrery == before
+}
+
+// Mercury, Venus and Earth are back where they were after 41 * 43 * 45 = 79,335 days.
+test "four well-chosen nudges pass for another day" {
+  var session = Session()
+  _ = session.enter("nudge mars+79335 ceres+79335 jupiter+79335 saturn+79335")
+  reply = session.enter("read")
+  expect reply.contains("The date is 2186-10-05")
+  expect reply.contains("You fooled it! The date was really 1969-07-20.")
+  expect session.enter("repair").contains("2186-10-05, with 0 wheels nudged")
+}
