@@ -2,6 +2,7 @@
 import cli
 import io
 import system
+import terminal
 import ./reader
 import ./report
 import ./session { Session }
@@ -41,9 +42,9 @@ fn complain(mistake: Mistake) {
 }
 
 fn play() -> u8 {
-  var game = Session()
+  var game = Session(has_color: terminal.palette(:output) is :ansi16 | :ansi256 | :true_color)
   is_interactive = Terminal.is_terminal(:input)
-  if is_interactive { Console.print("{game.view()}\n\n{session.help}") }
+  if is_interactive { Console.print("{game.view()}\n{session.greeting}") }
 
   loop {
     if is_interactive { io.write_stdout("> ") }

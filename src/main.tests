@@ -136,3 +136,14 @@ test "on a terminal, play prompts and answers each line as it's typed" with scen
     expect game.wait_for_exit(1s) == 0
   })
 }
+
+test "play only uses color on a terminal, and not under NO_COLOR" with scenarios {
+  with_tool(() => {
+    expect not run_command("play", input: "show\n").stdout.contains("\u{1b}")
+
+    (arguments, has_color) = each(("play", true), ("NO_COLOR=1 play", false))
+    game = start_command(arguments, has_terminal: true)
+    expect becomes_true(1s, () => game.terminal_output().ends_with("> "))
+    expect game.terminal_output().contains("\u{1b}[") == has_color
+  })
+}

@@ -1,35 +1,36 @@
 // The puzzle, played a line at a time.
 import ./calendar
+import ./picture
 import ./reader { Reading }
 import ./report
-import ./wheels { Day, Orrery, Wheel, nudge_limit }
+import ./wheels { Day, Orrery, nudge_limit }
 import ./words { Order }
 
 // `day` is the player's secret. It's used to judge a reading, and the reader never gets it.
-pub type Session { day: Day, orrery: Orrery }
+pub type Session { day: Day, orrery: Orrery, has_color: Bool }
 
 const opening_day: Day = 718_997  // 1969-07-20
 
-pub const help = """
+pub const greeting = "Try \"nudge mars+3 venus-10\" and then \"read\", or ask for \"help\"."
+
+const help = """
   crank 1969-07-20       turn every wheel to a date
   nudge mars+3 venus-10  move single wheels by some teeth
   read                   hand it back, to find the date and the culprits
   explain                see how it works that out
   repair                 let it put its wheels right
-  show, help, quit
+  show                   draw it again, with () where a nudged wheel belongs
+  quit
   """
 
-pub fn Session.new(day: Day = opening_day) -> Session {
-  Session { day, orrery: Orrery.cranked_to(day) }
+pub fn Session.new(has_color: Bool = false) -> Session {
+  Session { day: opening_day, orrery: Orrery.cranked_to(opening_day), has_color }
 }
 
 // Returns what to print, or none if the game is over.
 pub fn Session.obey(edit self, order: Order) -> Text? {
   match order {
-    :crank(day) => {
-      self = Session(day)
-      @view()
-    }
+    :crank(day) => @crank(day)
     :nudge(nudges) => {
       for nudge in nudges { @orrery.nudge(nudge.wheel, nudge.teeth) }
       @view()
@@ -44,9 +45,15 @@ pub fn Session.obey(edit self, order: Order) -> Text? {
 }
 
 pub fn Session.view(self) -> Text {
-  positions = Wheel.all.map(wheel => "{wheel.title} {@orrery.position(wheel)}").join(", ")
+  sky = picture.draw(@orrery, @day, @has_color)
   nudged = @orrery.wheels_against(@day).with_noun("wheel")
-  "{positions}\nCranked to {calendar.date_of(@day)}, with {nudged} nudged."
+  "{sky}\nCranked to {calendar.date_of(@day)}, with {nudged} nudged."
+}
+
+fn Session.crank(edit self, day: Day) -> Text {
+  @day = day
+  @orrery = Orrery.cranked_to(day)
+  @view()
 }
 
 fn Session.hand_back(self) -> Text {
@@ -68,6 +75,5 @@ fn Session.judgment(self, found: Reading?) -> Text {
 fn Session.repair(edit self) -> Text {
   found = reader.read(@orrery)
   reading = found else return report.verdict(found)
-  self = Session(reading.day)
-  @view()
+  @crank(reading.day)
 }
