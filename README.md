@@ -1,9 +1,52 @@
 # Self-Correcting Orrery
 
-A terminal orrery that stores its date as remainders on ten coprime wheels.
+A puzzle about error-correcting codes. The orrery keeps a date from 0001-01-01 to 9999-12-31 as the
+day number's remainders on ten wheels, with 41, 43, 45, 47, 49, 52, 53, 59, 61 and 67 teeth. Any
+four wheels determine the day, so six are spare. Nudge up to three, and from the positions alone it
+recovers the date and says which wheels you moved, and how far.
 
     stet build -o tmp/orrery
     tmp/orrery play
-    tmp/orrery crank 1969-07-20 mars+3
-    tmp/orrery read 21 37 32 41 20 45 52 23 51 20
-    tmp/orrery trials
+
+`play` draws the orrery, and takes `crank 2027-01-06`, `nudge mars+3 venus-10`, `read`, `explain`,
+`repair`, `show`, `help` and `quit`. It needs a font with braille characters.
+
+The two halves also run apart, so you can see that nothing but the positions gets through:
+
+    $ tmp/orrery crank 1969-07-20 mars+3 venus-10
+    21 27 32 41 20 45 52 23 51 20
+    $ tmp/orrery read 21 27 32 41 20 45 52 23 51 20
+    The date is 1969-07-20 (day 718997). 8 of the 10 wheels agree.
+      Venus was nudged 10 teeth back.
+      Mars was nudged 3 teeth forward.
+
+`read --explain` shows the working. The exit code is 1 if no date fits, and 2 for a mistake in the
+command.
+
+`tmp/orrery trials` scores 100,000 random tamperings of 0 to 10 wheels, in about 0.02 seconds. It
+takes `--count`, `--nudged` and `--seed`.
+
+## How it works
+Take the wheels as five pairs. Three nudges spoil at most three pairs, so two pairs are whole, and
+the Chinese remainder theorem gives the true day from those four wheels. There are only ten ways to
+choose two pairs. The reader tries each, and accepts a day that at least seven wheels support. Any
+two days differ on at least seven wheels, so only one day can win.
+
+Heavier tampering nearly always gets "No date fits", but at random it passes for another day up to
+about once in 2,000 tries. Can you fool it on purpose, with just four wheels? Here's a hint: Mercury,
+Venus and Earth all come back to the same place every 41 × 43 × 45 days.
+
+## What's proved
+- Cranking puts each wheel on the day's remainder. A nudge moves its wheel that far, and no other.
+- No positions are within three nudges of two different days.
+- A day that the reader names has at least seven wheels' support, which it checks on every reading.
+  So with at most three wheels nudged, it never names a wrong day.
+- The culprits are exactly the wheels that disagree with that day, and each distance is the shorter
+  way from where the wheel belongs to where it is.
+
+## What's only tested
+- That the reader finds a day whenever one fits. The tests try all 3,652,059 days with each of the
+  ten reconstructions, check that one of those avoids any three wheels, and try every tampering of
+  up to three wheels on the first and last days. They also compare it with a plain version that
+  tries all 210 sets of four.
+- Its speed, the conversion between days and dates, the commands, and all that they print.
