@@ -32,13 +32,7 @@ proof fn others_divide_the_gap(orrery: Orrery, early: Day, late: Day, first_whee
     >= first_wheels
   decreases first_wheels
 
-  if first_wheels > 0 {
-    last = Wheel.all[first_wheels - 1]
-    others_divide_the_gap(orrery, early, late, first_wheels - 1)
-    prove if early % last.teeth == late % last.teeth { (late - early) % last.teeth == 0 } by {
-      cases last
-    }
-  }
+  if first_wheels > 0 { others_divide_the_gap(orrery, early, late, first_wheels - 1) }
 }
 
 // Counts the wheels, among the first few, that make a whole number of turns in this many days.
@@ -71,7 +65,6 @@ proof fn multiple_is_large(days: Int, first_wheels: Int) {
       turns = days / last.teeth
       same_divisors(turns, last, first_wheels - 1)
       multiple_is_large(turns, first_wheels - 1)
-      prove days >= least_product(divisor_count(days, first_wheels)) by { cases last }
     } else {
       multiple_is_large(days, first_wheels - 1)
     }
@@ -89,10 +82,8 @@ proof fn same_divisors(turns: Int, wheel: Wheel, first_wheels: Int) {
   }
 }
 
+// This is where it matters that no two tooth counts share a factor.
 proof fn coprime(turns: Int, wheel: Wheel, other: Wheel) {
   require turns > 0, wheel != other
-  claim ((turns * wheel.teeth) % other.teeth == 0) == (turns % other.teeth == 0) by {
-    cases wheel
-    cases other
-  }
+  claim ((turns * wheel.teeth) % other.teeth == 0) == (turns % other.teeth == 0)
 }
