@@ -4,7 +4,6 @@
 // of four, but ten are enough. Take the wheels as five pairs: three nudges spoil at most three of
 // them, which leaves two whole. So each two pairs form a panel, each panel proposes a day, and a
 // day wins if at most three of all the wheels are against it.
-import arrays
 import ./wheels { Day, Orrery, Wheel, needed_wheels, nudge_limit, wheel_count }
 
 // A wheel is a culprit if its offset isn't 0. The offsets are in the order of `Wheel`.
@@ -37,9 +36,10 @@ pub const panels: List<Panel> = panels_of_two_pairs()
 
 fn panels_of_two_pairs() -> List<Panel> {
   var found = List<Panel>()
+  wheels = Wheel.all
   for second in 2..wheel_count by 2 {
     for first in 0..second by 2 {
-      found.push(Panel(arrays.map([first, first + 1, second, second + 1], at => Wheel.all[at])))
+      found.push(Panel([wheels[first], wheels[first + 1], wheels[second], wheels[second + 1]]))
     }
   }
 
@@ -47,9 +47,10 @@ fn panels_of_two_pairs() -> List<Panel> {
 }
 
 fn Panel.new(wheels: [Wheel; needed_wheels]) -> Panel {
-  var period = 1
+  var period = 1, weights = [u32(0); needed_wheels]
   for wheel in wheels { period *= wheel.teeth }
-  Panel { wheels, weights: arrays.map(wheels, wheel => weight(wheel, period)), period: u32(period) }
+  for at, wheel in wheels { weights[at] = weight(wheel, period) }
+  Panel { wheels, weights, period: u32(period) }
 }
 
 // This only runs when the program is built, so it can try each multiple in turn.
