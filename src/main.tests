@@ -147,3 +147,13 @@ test "play only uses color on a terminal, and not under NO_COLOR" with scenarios
     expect game.terminal_output().contains("\u{1b}[") == has_color
   })
 }
+
+test "help, and the reply to an unknown order, both name the game's orders" with scenarios {
+  with_tool(() => {
+    played = run_command("play", input: "help\ndance\n")
+    for order in ["crank", "nudge", "read", "explain", "repair", "show", "quit"] {
+      expect played.stdout.lines().any(line => line.starts_with(order))
+      expect played.stderr.contains(order)
+    }
+  })
+}
