@@ -39,14 +39,10 @@ Venus and Earth all come back to the same place every 41 × 43 × 45 days.
 ## What's proved
 - Cranking puts each wheel on the day's remainder. A nudge moves its wheel that far, and no other.
 - No positions are within three nudges of two different days.
-- A day that the reader names has at least seven wheels' support, which it checks on every reading.
-  So with at most three wheels nudged, it never names a wrong day.
+- If a day is within three nudges of the positions, the reader names that day. Otherwise it finds
+  no day. It never panics.
 - The culprits are exactly the wheels that disagree with that day, and each distance is the shorter
   way from where the wheel belongs to where it is.
 
 ## What's only tested
-- That the reader finds a day whenever one fits. The tests try all 3,652,059 days with each of the
-  ten reconstructions, check that one of those avoids any three wheels, and try every tampering of
-  up to three wheels on the first and last days. They also compare it with a plain version that
-  tries all 210 sets of four.
-- Its speed, the conversion between days and dates, the commands, and all that they print.
+- The reader's speed, the conversion between days and dates, the commands, and all that they print.

@@ -1,13 +1,13 @@
 // Why three nudges can't disguise a day: any two days differ on at least seven wheels.
-import ./reader
 import ./wheels { Day, Orrery, Wheel, nudge_limit, wheel_count }
 
-// If at most three wheels are out of place, the reader never names a wrong day.
-pub proof fn never_misled(orrery: Orrery, day: Day) {
+pub proof fn no_other_day_fits(orrery: Orrery, day: Day) {
   require orrery.wheels_against(day) <= nudge_limit
-  claim if reader.read(orrery) is some(reading) { reading.day == day }
-
-  if reader.read(orrery) is some(reading) { only_one_day_fits(orrery, day, reading.day) }
+  claim every other: Day {
+    if orrery.wheels_against(other) <= nudge_limit { other == day }
+  } by {
+    only_one_day_fits(orrery, day, other)
+  }
 }
 
 // No positions are within three nudges of two different days.

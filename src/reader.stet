@@ -4,19 +4,28 @@
 // of four, but ten are enough. Take the wheels as five pairs: three nudges spoil at most three of
 // them, which leaves two whole. So each two pairs form a panel, each panel proposes a day, and a
 // day wins if at most three of all the wheels are against it.
-import ./wheels { Day, Orrery, Wheel, needed_wheels, nudge_limit, wheel_count }
+part proofs/panels
+
+import ./distance
+import ./wheels { Day, Orrery, Wheel, calendar_days, needed_wheels, nudge_limit, wheel_count }
 
 // A wheel is a culprit if its offset isn't 0. The offsets are in the order of `Wheel`.
 pub data Reading { day: Day, offsets: [Int; wheel_count] }
 
 // Returns none if no day fits.
 pub fn read(orrery: Orrery) -> Reading? {
+  claim every day: Day {
+    if orrery.wheels_against(day) <= nudge_limit { result is some(reading) and reading.day == day }
+  }
+
   claim if result is some(reading) { orrery.wheels_against(reading.day) <= nudge_limit }
   claim if result is some(reading) {
     every wheel: Wheel {
       reading.offsets[Int(wheel)] == orrery.offset(wheel, reading.day)
     }
   }
+
+  claim never panics
 
   day = try find_day(orrery)
   var offsets = [0; wheel_count]
@@ -63,20 +72,41 @@ fn weight(wheel: Wheel, period: Int) -> u32 {
   panic("two wheels' tooth counts share a factor")
 }
 
+// All four of the panel's wheels are where this day would put them.
+pub spec fn Panel.supports(self, orrery: Orrery, day: Day) -> Bool {
+  every wheel in @wheels { orrery.position(wheel) == day % wheel.teeth }
+}
+
 // Returns the day that puts the panel's wheels where they are, unless it's beyond the calendar.
 pub fn Panel.proposal(self, orrery: Orrery) -> Day? {
+  proved require panels.has(self)
+  claim every day: Day {
+    if @supports(orrery, day) { result == day }
+  }
+
+  claim never panics
+
+  proof panel_is_sound(self)
+  proof supported_day_is_the_remainder(self, orrery)
   var sum: u32 = 0
   for at, wheel in @wheels { sum += @weights[at] * u32(orrery.position(wheel)) }
+  prove sum == @weighted_sum(orrery)
   Day.of(sum % @period)
 }
 
 // Returns the day that at most three wheels are against, or none if there's no such day.
 fn find_day(orrery: Orrery) -> Day? {
   claim if result is some(day) { orrery.wheels_against(day) <= nudge_limit }
+  claim every day: Day {
+    if orrery.wheels_against(day) <= nudge_limit { result == day }
+  }
+
   claim never allocates
 
+  proof some_panel_is_untouched(orrery)
   for panel in panels {
     if panel.proposal(orrery) is some(day) and orrery.wheels_against(day) <= nudge_limit {
+      proof distance.no_other_day_fits(orrery, day)
       return day
     }
   }

@@ -1,6 +1,5 @@
-// Sweeps that are too long for an unoptimized test. Nothing proves that the reader finds a day that
-// fits, so the first sweep covers it: src/reader.tests shows that some panel is always untouched,
-// and this shows that an untouched panel is right on every day.
+// Sweeps that are too long for an unoptimized test. The proofs cover these cases in the source, and
+// this tries them on optimized machine code.
 import /src/reader { Reading }
 import /src/wheels { Day, Orrery, Wheel, calendar_days, wheel_count }
 
