@@ -37,6 +37,12 @@ about once in 2,000 tries. Can you fool it on purpose, with just four wheels? He
 Venus and Earth all come back to the same place every 41 × 43 × 45 days.
 
 ## What's proved
+src/promise.stet states the first four of these in the spec's terms.
+- An untouched orrery reads back its day, and blames no wheel.
+- Crank to any day, and make any nudges that leave at most three wheels moved. The reading is that
+  day, with exactly those wheels, and how far each moved by the shorter way.
+- The reader finds no day when, and only when, every day would need more than three nudges.
+- The same positions always get the same reading.
 - Cranking puts each wheel on the day's remainder. A nudge moves its wheel that far, and no other.
 - No positions are within three nudges of two different days.
 - If a day is within three nudges of the positions, the reader names that day. Otherwise it finds

@@ -62,12 +62,8 @@ fn play() -> u8 {
 }
 
 fn crank(date: Str, nudges: [Text]) -> u8 {
-  var orrery = Orrery.cranked_to(words.parse_day(date))
-  for word in nudges {
-    nudge = words.parse_nudge(word)
-    orrery.nudge(nudge.wheel, nudge.teeth)
-  }
-
+  day = words.parse_day(date)
+  orrery = Orrery.cranked_to(day).after(nudges.map(word => words.parse_nudge(word)))
   Console.print(orrery.positions.map(position => "{position}").join(" "))
   0
 }

@@ -32,7 +32,7 @@ pub fn Session.obey(edit self, order: Order) -> Text? {
   match order {
     :crank(day) => @crank(day)
     :nudge(nudges) => {
-      for nudge in nudges { @orrery.nudge(nudge.wheel, nudge.teeth) }
+      @orrery = @orrery.after(nudges)
       @view()
     }
     :read => @hand_back()

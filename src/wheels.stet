@@ -91,3 +91,30 @@ pub fn Orrery.nudge(edit self, wheel: Wheel, teeth: Int) {
   // Whole turns are dropped first, so that a huge nudge can't overflow the sum.
   @positions[Int(wheel)] = u8((@position(wheel) + teeth.floor_mod(wheel.teeth)) % wheel.teeth)
 }
+
+pub data Nudge { wheel: Wheel, teeth: Int }
+
+// How many teeth these nudges turn the wheel in all.
+pub spec fn total_turn(nudges: [Nudge], wheel: Wheel) -> Int {
+  nudges.sum(nudge => if nudge.wheel == wheel { nudge.teeth } else { 0 })
+}
+
+pub fn Orrery.after(self, nudges: [Nudge]) -> Orrery {
+  claim every wheel: Wheel {
+    result.position(wheel) == (@position(wheel) + total_turn(nudges, wheel)).floor_mod(wheel.teeth)
+  }
+
+  claim never panics
+
+  var nudged = self
+  for done, nudge in nudges {
+    invariant every wheel: Wheel {
+      nudged.position(wheel)
+        == (@position(wheel) + total_turn(nudges[..done], wheel)).floor_mod(wheel.teeth)
+    }
+
+    nudged.nudge(nudge.wheel, nudge.teeth)
+  }
+
+  nudged
+}

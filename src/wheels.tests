@@ -33,3 +33,9 @@ test "an offset goes the shorter way round, and forward on a tie" {
   orrery.nudge(:jupiter, teeth)
   expect orrery.offset(:jupiter, 1000) == expected
 }
+
+test "nudges of one wheel add up, even past the largest Int" {
+  huge = Nudge { wheel: :pluto, teeth: Int.max_value() }  // 41 teeth more than whole turns
+  nudges = [huge, Nudge { wheel: :mars, teeth: 3 }, huge, Nudge { wheel: :mars, teeth: -4 }]
+  expect Orrery.cranked_to(0).after(nudges).positions == [0, 0, 0, 46, 0, 0, 0, 0, 0, 15]
+}

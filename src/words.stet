@@ -1,8 +1,6 @@
 // Reads what the user types. The words are checked here, and nowhere else.
 import ./calendar
-import ./wheels { Day, Orrery, Wheel, wheel_count }
-
-pub data Nudge { wheel: Wheel, teeth: Int }
+import ./wheels { Day, Nudge, Orrery, Wheel, wheel_count }
 
 // A line of the game.
 pub type Order = crank(Day) | nudge(List<Nudge>) | read | explain | repair | show | help | quit
