@@ -49,6 +49,8 @@ src/promise.stet states the first four of these in the spec's terms.
   no day. It never panics.
 - The culprits are exactly the wheels that disagree with that day, and each distance is the shorter
   way from where the wheel belongs to where it is.
+- In the vote that `explain` shows, each row's day is the one that its four wheels point to, and its
+  votes are the wheels that agree. A day has seven votes in some row exactly if the reader names it.
 
 ## What's only tested
 - The reader's speed, the conversion between days and dates, the commands, and all that they print.

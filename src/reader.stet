@@ -80,14 +80,13 @@ pub spec fn Panel.supports(self, orrery: Orrery, day: Day) -> Bool {
 // Returns the day that puts the panel's wheels where they are, unless it's beyond the calendar.
 pub fn Panel.proposal(self, orrery: Orrery) -> Day? {
   proved require panels.has(self)
-  claim every day: Day {
-    if @supports(orrery, day) { result == day }
-  }
+  claim every day: Day { (result == day) == @supports(orrery, day) }
 
   claim never panics
 
   proof panel_is_sound(self)
   proof supported_day_is_the_remainder(self, orrery)
+  proof remainder_fits_each_wheel(self, orrery)
   var sum: u32 = 0
   for at, wheel in @wheels { sum += @weights[at] * u32(orrery.position(wheel)) }
   prove sum == @weighted_sum(orrery)

@@ -3,6 +3,7 @@ import unicode
 import ./calendar
 import ./reader { Reading }
 import ./trials { Score }
+import ./vote
 import ./wheels { Orrery, Wheel, nudge_limit, wheel_count }
 
 pub fn verdict(found: Reading?) -> Text {
@@ -26,27 +27,21 @@ fn movement(offset: Int) -> Text {
   "{offset.abs().with_noun("tooth", "teeth")} {if offset > 0 { "forward" } else { "back" }}"
 }
 
-// Shows the vote. It lists every panel, though the reader stops at the first whose day wins.
+// Shows the vote.
 pub fn working(orrery: Orrery) -> Text {
-  votes_to_win = wheel_count - nudge_limit
   var rows: List<List<Text>> = [["these four wheels", "point to", "wheels that agree"]]
-  for panel in reader.panels {
-    names = panel.wheels.map(wheel => wheel.title).join(" ")
-    day = panel.proposal(orrery) else {
-      rows.push([names, "past 9999"])
-      continue
-    }
-
-    votes = wheel_count - orrery.wheels_against(day)
-    rows.push([
-      names,
-      "{calendar.date_of(day)}",
-      "{"#".repeat(votes).pad_end(wheel_count, '.')} {votes}",
-    ])
+  for row in vote.count(orrery) {
+    names = row.wheels.map(wheel => wheel.title).join(" ")
+    rows.push(match row.tally {
+      some(tally) => [names, "{calendar.date_of(tally.day)}", bar(tally.votes)]
+      none => [names, "past 9999"]
+    })
   }
 
-  unicode.format_table(rows, []) + "A date needs {votes_to_win} wheels to win."
+  unicode.format_table(rows, []) + "A date needs {vote.votes_to_win} wheels to win."
 }
+
+fn bar(votes: Int) -> Text { "{"#".repeat(votes).pad_end(wheel_count, '.')} {votes}" }
 
 pub fn scoreboard(scores: [Score]) -> Text {
   var rows: List<List<Text>> = [["nudged", "trials", "exact", "no date fits", "fooled"]]

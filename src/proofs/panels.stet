@@ -74,3 +74,29 @@ proof fn turns_are_whole_periods(weight: Int, teeth: Int, period: Int, day: Int)
   claim weight * (day % teeth)
     == weight * day - periods_dropped(weight, teeth, period, day) * period
 }
+
+// The other direction: the number that a panel works out really puts its wheels where they are.
+proof fn remainder_fits_each_wheel(panel: Panel, orrery: Orrery) {
+  require panels.has(panel)
+  claim every wheel in panel.wheels {
+    panel.weighted_sum(orrery) % panel.period % wheel.teeth == orrery.position(wheel)
+  }
+
+  if panels.find(panel) is some(at) {
+    prove every place in 0..needed_wheels {
+      panel.weighted_sum(orrery) % panel.period % panel.wheels[place].teeth
+        == orrery.position(panel.wheels[place])
+    } by {
+      fits_one_wheel(at, place, orrery)
+    }
+  }
+}
+
+proof fn fits_one_wheel(at: Int, place: Int, orrery: Orrery) {
+  require 0 <= at < 10, 0 <= place < needed_wheels
+  claim panels[at].weighted_sum(orrery) % panels[at].period % panels[at].wheels[place].teeth
+      == orrery.position(panels[at].wheels[place]) by {
+    cases at
+    cases place
+  }
+}
