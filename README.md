@@ -51,6 +51,9 @@ src/promise.stet states the first four of these in the spec's terms.
   way from where the wheel belongs to where it is.
 - In the vote that `explain` shows, each row's day is the one that its four wheels point to, and its
   votes are the wheels that agree. A day has seven votes in some row exactly if the reader names it.
+- A reading takes at most 1,000 steps, so it can't search the calendar. A step is about one pass of
+  a loop. The compiler also checks that the reader uses no clock, file, input or random numbers.
+- Every day has a date that can be typed, and prints as the date that was typed.
 
 ## What's only tested
-- The reader's speed, the conversion between days and dates, the commands, and all that they print.
+- The reader's speed in seconds, which date is day 0, the commands, and all that they print.

@@ -13,6 +13,14 @@ pub fn parse(text: Str) -> Day? {
 
 pub fn date_of(day: Day) -> time.Date { time.Date.from_day_number(day + first_day_number) }
 
+// Every day can be typed.
+pub proof fn date_reads_back(day: Day) { claim parse("{date_of(day)}") == day }
+
+// A day is printed as the very date that was typed for it.
+pub proof fn typed_date_is_printed(text: Str) {
+  claim if parse(text) is some(day) { "{date_of(day)}" == text }
+}
+
 test parse {
   "0001-01-01"  => 0
   "1969-07-20"  => 718_997

@@ -6,6 +6,7 @@
 // day wins if at most three of all the wheels are against it.
 part proofs/panels
 
+import cost
 import ./distance
 import ./wheels { Day, Orrery, Wheel, calendar_days, needed_wheels, nudge_limit, wheel_count }
 
@@ -13,7 +14,7 @@ import ./wheels { Day, Orrery, Wheel, calendar_days, needed_wheels, nudge_limit,
 pub data Reading { day: Day, offsets: [Int; wheel_count] }
 
 // Returns none if no day fits.
-pub fn read(orrery: Orrery) -> Reading? {
+pub fn read(orrery: Orrery) -> Reading? uses nothing {
   claim every day: Day {
     if orrery.wheels_against(day) <= nudge_limit { result is some(reading) and reading.day == day }
   }
@@ -26,6 +27,7 @@ pub fn read(orrery: Orrery) -> Reading? {
   }
 
   claim never panics
+  claim cost.steps() <= 1000  // A search of the calendar would take millions.
 
   day = try find_day(orrery)
   var offsets = [0; wheel_count]
