@@ -54,6 +54,11 @@ src/promise.stet states the first four of these in the spec's terms.
 - A reading takes at most 1,000 steps, so it can't search the calendar. A step is about one pass of
   a loop. The compiler also checks that the reader uses no clock, file, input or random numbers.
 - Every day has a date that can be typed, and prints as the date that was typed.
+- Ten numbers are taken as positions exactly if each is one of its wheel's teeth. Given those, `read`
+  ends with 1 if no date fits, and otherwise 0.
+- The verdict's words begin with the date of the reading, or with "No date fits" if there's none.
+- In the game, only `crank`, `nudge` and `repair` change anything, and `nudge` leaves the game's date
+  alone. With at most three wheels moved, `repair` keeps that date, and puts every wheel right.
 
 ## What's only tested
 - The reader's speed in seconds, which date is day 0, the commands, and all that they print.

@@ -69,6 +69,11 @@ fn crank(date: Str, nudges: [Text]) -> u8 {
 }
 
 fn read(positions: [Int], options: Read) -> u8 {
+  // The exit code is 1 if no date fits, and 0 if one does.
+  claim if words.parse_positions(positions) returns orrery {
+    succeeds and result == if reader.read(orrery) is none { 1 } else { 0 }
+  }
+
   orrery = words.parse_positions(positions)
   if options.explain { Console.print(report.working(orrery)) }
 

@@ -7,6 +7,11 @@ import ./vote
 import ./wheels { Orrery, Wheel, nudge_limit, wheel_count }
 
 pub fn verdict(found: Reading?) -> Text {
+  claim match found {
+    some(reading) => result.starts_with("The date is {calendar.date_of(reading.day)} ")
+    none => result.starts_with("No date fits")
+  }
+
   reading = found else return "No date fits: more than {nudge_limit} wheels must have been nudged."
 
   support = reading.offsets.count(offset => offset == 0)

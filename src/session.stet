@@ -29,6 +29,21 @@ pub fn Session.new(has_color: Bool = false) -> Session {
 
 // Returns what to print, or none if the game is over.
 pub fn Session.obey(edit self, order: Order) -> Text? {
+  claim match order {
+    :crank(day) => @day == day and @orrery == Orrery.cranked_to(day)
+    :nudge(nudges) => @day == old @day and @orrery == (old @orrery).after(nudges)
+    :repair => match reader.read(old @orrery) {
+      some(reading) => @day == reading.day and @orrery == Orrery.cranked_to(reading.day)
+      none => self == old self
+    }
+    else => self == old self
+  }
+
+  // Within the limit, a repair never costs the player their date, and leaves no wheel wrong.
+  claim if order is :repair and (old @orrery).wheels_against(old @day) <= 3 {
+    @day == old @day and @orrery.wheels_against(@day) == 0
+  }
+
   match order {
     :crank(day) => @crank(day)
     :nudge(nudges) => {

@@ -40,6 +40,13 @@ pub fn parse_nudge(word: Str) -> Nudge {
 }
 
 pub fn parse_positions(numbers: [Int]) -> Orrery {
+  claim succeeds
+    == (numbers.size == wheel_count
+      and every wheel: Wheel { 0 <= numbers[Int(wheel)] < wheel.teeth })
+  claim if succeeds {
+    every wheel: Wheel { result.position(wheel) == numbers[Int(wheel)] }
+  }
+
   if numbers.size != wheel_count { fail Mistake.wrong_position_count(numbers.size) }
 
   var shown = [0; wheel_count]
