@@ -1,5 +1,7 @@
 // These tests run the real main on a simulated machine.
+import time
 import server/scenarios { CommandResult, becomes_true, run_command, start_command }
+import ./wheels { Day, Wheel }
 
 fn with_tool(scene: fn()) { scenarios.run(main, autostart: false, scene) }
 
@@ -47,6 +49,55 @@ test "read names the date and the culprits, or says that no date fits" with scen
     no_date = "No date fits: more than 3 wheels must have been nudged.\n"
     expect run_command("read 21 27 32 41 20 45 0 23 51 21")
       == CommandResult { exit_code: 1, stdout: no_date }
+  })
+}
+
+// A wheel that's listed more than once gets each of its nudges.
+type FewNudges = List<(Wheel, i8)> where it.size <= 3
+
+// What `read` should print, worked out from the nudges and not from the positions.
+fn expected_verdict(date: time.Date, day: Day, nudges: FewNudges) -> Text {
+  var culprits = List<Text>()
+  for wheel in Wheel.all {
+    var moved = 0
+    for (nudged, teeth) in nudges {
+      if nudged == wheel { moved += teeth }
+    }
+
+    while 2 * moved > wheel.teeth { moved -= wheel.teeth }
+    while 2 * moved <= -wheel.teeth { moved += wheel.teeth }
+    if moved == 0 { continue }
+
+    distance = if moved.abs() == 1 { "1 tooth" } else { "{moved.abs()} teeth" }
+    direction = if moved < 0 { "back" } else { "forward" }
+    culprits.push("  {wheel.title} was nudged {distance} {direction}.\n")
+  }
+
+  agreeing = if culprits.is_empty() { "All 10" } else { "{10 - culprits.size} of the 10" }
+  "The date is {date} (day {day}). {agreeing} wheels agree.\n{culprits.join("")}"
+}
+
+test "read tells what crank was asked to do" (day: Day, nudges: FewNudges) with scenarios {
+  date = time.Date.from_day_number(day - 719_162)
+  var command = "crank {date}"
+  for (wheel, teeth) in nudges {
+    command.add(" {wheel.name}{if teeth < 0 { "" } else { "+" }}{teeth}")
+  }
+
+  with_tool(() => {
+    positions = run_command(command).stdout
+    expect run_command("read {positions.trim()}")
+      == CommandResult { stdout: expected_verdict(date, day, nudges) }
+  })
+}
+
+test "read --explain ends as read does when no date fits" with scenarios {
+  with_tool(() => {
+    explained = run_command("read --explain 21 27 32 41 20 45 0 23 51 21")
+    expect explained.exit_code == 1
+    expect explained.stdout.ends_with(
+      "A date needs 7 wheels to win.\nNo date fits: more than 3 wheels must have been nudged.\n"
+    )
   })
 }
 
@@ -105,6 +156,16 @@ test "trials scores each number of nudged wheels, or just one" with scenarios {
     for bad in ["--count 0", "--nudged 11", "--nudged=-1"] {
       expect run_command("trials {bad}").exit_code == 2
     }
+  })
+}
+
+test "the seed that trials prints repeats its run" with scenarios {
+  with_tool(() => {
+    // Only the few trials that pass for another day can tell one seed from another.
+    command = "trials --count 20000"
+    first = run_command(command).stdout
+    (_, some(seed)) = first.trim_end().trim_suffix(".").cut_last(' ') else panic("no seed")
+    expect run_command("{command} --seed {seed}").stdout == first
   })
 }
 

@@ -17,6 +17,28 @@ test "read leaves the wheels alone, and repair puts them right" {
   expect session == Session()
 }
 
+test "the game says whether the reader was right, stumped or fooled" {
+  (nudges, judgment) = each(
+    ("mars+47", "It's right. It takes 4 wheels to fool it, if you can find how."),
+    ("mars+1 ceres+1 jupiter+1", "It's right. It takes 4 wheels to fool it, if you can find how."),
+    ("mars+1 ceres+1 jupiter+1 saturn+1", "It's stumped, but it isn't fooled."),
+    ("mars-1 ceres+4 jupiter+35 saturn-6", "You fooled it! The date was really 2027-01-06."),
+  )
+
+  var session = Session()
+  _ = session.enter("crank 2027-01-06")
+  _ = session.enter("nudge {nudges}")
+  expect session.enter("read") == "{report.verdict(reader.read(session.orrery))}\n{judgment}"
+}
+
+test "explain and show describe the wheels as they are, after the nudges" {
+  var session = Session()
+  after_nudge = session.enter("nudge mars+3")
+  expect session.enter("explain").contains("1969-07-20  #########. 9")
+  expect session.enter("show") == after_nudge
+  expect after_nudge.contains("Mars    41 of 47  nudged +3")
+}
+
 test "an orrery that no date fits says so, and can't repair itself" {
   var session = Session()
   _ = session.enter("nudge mercury+1 venus+1 earth+1 mars+1")
