@@ -23,6 +23,7 @@ test "the game says whether the reader was right, stumped or fooled" {
     ("mars+1 ceres+1 jupiter+1", "It's right. It takes 4 wheels to fool it, if you can find how."),
     ("mars+1 ceres+1 jupiter+1 saturn+1", "It's stumped, but it isn't fooled."),
     ("mars-1 ceres+4 jupiter+35 saturn-6", "You fooled it! The date was really 2027-01-06."),
+    ("mars+1 ceres-4 jupiter-35 saturn+6", "You fooled it! The date was really 2027-01-06."),
   )
 
   var session = Session()
