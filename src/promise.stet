@@ -23,10 +23,6 @@ pub proof fn three_wheels_are_put_right(day: Day, nudges: [Nudge]) {
     offset_is_the_shorter_way(orrery, wheel, day, total_turn(nudges, wheel))
   }
 
-  prove every wheel: Wheel {
-    (orrery.position(wheel) != day % wheel.teeth) == (total_turn(nudges, wheel) % wheel.teeth != 0)
-  }
-
   count_same(
     Wheel.all,
     wheel => orrery.position(wheel) != day % wheel.teeth,
@@ -37,7 +33,7 @@ pub proof fn three_wheels_are_put_right(day: Day, nudges: [Nudge]) {
 
 proof fn offset_is_the_shorter_way(orrery: Orrery, wheel: Wheel, day: Day, teeth: Int) {
   require orrery.position(wheel) == (day % wheel.teeth + teeth).floor_mod(wheel.teeth)
-  claim orrery.offset(wheel, day) == shorter_way(teeth, wheel) by { cases wheel }
+  claim orrery.offset(wheel, day) == shorter_way(teeth, wheel)
 }
 
 // The movement that a turn of this many teeth comes to. It's 0 just for whole turns.

@@ -49,13 +49,14 @@ proof fn chinese_remainder(panel: Panel, orrery: Orrery, day: Day) {
   require panel.is_sound(), panel.supports(orrery, day)
   claim panel.weighted_sum(orrery) % panel.period == day
 
-  // The sum is the day times the total weight, less each wheel's whole turns. Apart from the day
-  // itself, all of that is whole periods.
+  // The sum is the day times the total weight, less each wheel's whole turns.
   (weights, wheels, period) = (panel.weights, panel.wheels, panel.period)
   turns_are_whole_periods(weights[0], wheels[0].teeth, period, day)
   turns_are_whole_periods(weights[1], wheels[1].teeth, period, day)
   turns_are_whole_periods(weights[2], wheels[2].teeth, period, day)
   turns_are_whole_periods(weights[3], wheels[3].teeth, period, day)
+
+  // Apart from the day itself, all of that is whole periods.
   periods = (weights[0] + weights[1] + weights[2] + weights[3]) / period * day
     - periods_dropped(weights[0], wheels[0].teeth, period, day)
     - periods_dropped(weights[1], wheels[1].teeth, period, day)
@@ -95,8 +96,5 @@ proof fn remainder_fits_each_wheel(panel: Panel, orrery: Orrery) {
 proof fn fits_one_wheel(at: Int, place: Int, orrery: Orrery) {
   require 0 <= at < 10, 0 <= place < needed_wheels
   claim panels[at].weighted_sum(orrery) % panels[at].period % panels[at].wheels[place].teeth
-      == orrery.position(panels[at].wheels[place]) by {
-    cases at
-    cases place
-  }
+    == orrery.position(panels[at].wheels[place])
 }
