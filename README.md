@@ -37,28 +37,49 @@ about once in 2,000 tries. Can you fool it on purpose, with just four wheels? He
 Venus and Earth all come back to the same place every 41 × 43 × 45 days.
 
 ## What's proved
-src/promise.stet states the first four of these in the spec's terms.
+The spec's promises, which src/promise.stet states in its terms:
 - An untouched orrery reads back its day, and blames no wheel.
 - Crank to any day, and make any nudges that leave at most three wheels moved. The reading is that
   day, with exactly those wheels, and how far each moved by the shorter way.
 - The reader finds no day when, and only when, every day would need more than three nudges.
 - The same positions always get the same reading.
+
+The machine and the reader:
 - Cranking puts each wheel on the day's remainder. A nudge moves its wheel that far, and no other.
 - No positions are within three nudges of two different days.
-- If a day is within three nudges of the positions, the reader names that day. Otherwise it finds
-  no day. It never panics.
-- The culprits are exactly the wheels that disagree with that day, and each distance is the shorter
-  way from where the wheel belongs to where it is.
+- However heavy the tampering, a day that the reader names has at least seven wheels' support. The
+  culprits are exactly the wheels that disagree with that day, and each distance is the shorter way
+  from where the wheel belongs to where it is.
+- A reading never panics, and takes at most 1,000 steps, so it can't search the calendar. A step is
+  about one pass of a loop, by Stet's own model. The compiler also checks that the reader uses no
+  clock, file, input or random numbers.
 - In the vote that `explain` shows, each row's day is the one that its four wheels point to, and its
-  votes are the wheels that agree. A day has seven votes in some row exactly if the reader names it.
-- A reading takes at most 1,000 steps, so it can't search the calendar. A step is about one pass of
-  a loop. The compiler also checks that the reader uses no clock, file, input or random numbers.
+  votes are the wheels that agree. A day has seven votes or more in some row exactly if the reader
+  names it.
+
+The commands and the game:
 - Every day has a date that can be typed, and prints as the date that was typed.
-- Ten numbers are taken as positions exactly if each is one of its wheel's teeth. Given those, `read`
-  ends with 1 if no date fits, and otherwise 0.
+- Ten numbers are taken as positions exactly if each is one of its wheel's teeth. Given those, the
+  `read` command's result is 1 if no date fits, and otherwise 0.
 - The verdict's words begin with the date of the reading, or with "No date fits" if there's none.
 - In the game, only `crank`, `nudge` and `repair` change anything, and `nudge` leaves the game's date
   alone. With at most three wheels moved, `repair` keeps that date, and puts every wheel right.
 
 ## What's only tested
-- The reader's speed in seconds, which date is day 0, the commands, and all that they print.
+The proofs start from parsed days, nudges and orders. Apart from the start of the verdict, they stop
+at the values that get printed. So these rest on tests:
+- Reading the command line, a nudge's words and the game's lines, and passing on the exit code.
+- What each command prints, including the lines that name the culprits. A test runs `crank` and then
+  `read` on generated dates and nudges, and compares the whole output with a model's.
+- The wording of `explain`. Tests read the printed table back, and check each row against the
+  wheels, and its winner against the verdict.
+- The picture, the game's replies, and how `trials` draws and scores its tamperings.
+- That day 0 is 0001-01-01, and that the calendar needs four wheels, which is why six count as spare.
+- The speed in seconds. A script gives 100,000 trials five seconds.
+
+The proofs are about the source, so a script also runs the optimized reader on all 3,652,059 days,
+and on every tampering of up to three wheels on the first and last of them. Other tests compare the
+reader with a plain version that tries all 210 sets of four.
+
+## What's checked as it runs
+`trials` panics if any of its tamperings of up to three wheels is misread.
