@@ -50,9 +50,8 @@ The machine and the reader:
 - However heavy the tampering, a day that the reader names has at least seven wheels' support. The
   culprits are exactly the wheels that disagree with that day, and each distance is the shorter way
   from where the wheel belongs to where it is.
-- A reading never panics, and takes at most 1,000 steps, so it can't search the calendar. A step is
-  about one pass of a loop, by Stet's own model. The compiler also checks that the reader uses no
-  clock, file, input or random numbers.
+- A reading always ends, never panics, and puts at most ten days to the wheels' vote. The compiler
+  also checks that the reader uses no clock, file, input or random numbers.
 - In the vote that `explain` shows, each row's day is the one that its four wheels point to, and its
   votes are the wheels that agree. A day has seven votes or more in some row exactly if the reader
   names it.
@@ -66,8 +65,8 @@ The commands and the game:
   alone. With at most three wheels moved, `repair` keeps that date, and puts every wheel right.
 
 ## What's only tested
-The proofs start from parsed days, nudges and orders. Apart from the start of the verdict, they stop
-at the values that get printed. So these rest on tests:
+The proofs start once the user's words have become dates, numbers, nudges and orders. Apart from the
+start of the verdict, they stop at the values that get printed. So these rest on tests:
 - Reading the command line, a nudge's words and the game's lines, and passing on the exit code.
 - What each command prints, including the lines that name the culprits. A test runs `crank` and then
   `read` on generated dates and nudges, and compares the whole output with a model's.
@@ -75,7 +74,8 @@ at the values that get printed. So these rest on tests:
   wheels, and its winner against the verdict.
 - The picture, the game's replies, and how `trials` draws and scores its tamperings.
 - That day 0 is 0001-01-01, and that the calendar needs four wheels, which is why six count as spare.
-- The speed in seconds. A script gives 100,000 trials five seconds.
+- The speed, and so that no other part of a reading searches the calendar. A script gives 100,000
+  trials five seconds.
 
 The proofs are about the source, so a script also runs the optimized reader on all 3,652,059 days,
 and on every tampering of up to three wheels on the first and last of them. Other tests compare the

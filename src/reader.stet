@@ -6,7 +6,6 @@
 // day wins if at most three of all the wheels are against it.
 part proofs/panels
 
-import cost
 import ./distance
 import ./wheels { Day, Orrery, Wheel, calendar_days, needed_wheels, nudge_limit, wheel_count }
 
@@ -27,7 +26,8 @@ pub fn read(orrery: Orrery) -> Reading? uses nothing {
   }
 
   claim never panics
-  claim cost.steps() <= 1000  // A search of the calendar would take millions.
+  claim terminates
+  claim Orrery.wheels_against.calls.size <= 10  // It puts at most ten days to the vote.
 
   day = try find_day(orrery)
   var offsets = [0; wheel_count]

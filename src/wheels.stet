@@ -36,6 +36,7 @@ pub type Orrery { pub readonly positions: [u8; wheel_count] }
 
 pub fn Orrery.cranked_to(day: Day) -> Orrery {
   claim every wheel: Wheel { result.position(wheel) == day % wheel.teeth }
+  claim never panics
 
   var positions = [u8(0); wheel_count]
   for wheel in Wheel.all { positions[Int(wheel)] = u8(day % wheel.teeth) }
