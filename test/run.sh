@@ -25,3 +25,9 @@ grep -q '^100,000 trials in' scores
 "$PROGRAM" trials --nudged 4 --seed 1 | sed -n 2p > second
 cmp first second
 awk '{ exit !($3 == 0 && $5 > 0) }' first
+
+# Output that a full disk lost is reported, even when no date fits.
+status=0
+"$PROGRAM" read --explain 21 27 32 41 20 45 0 23 51 21 > /dev/full 2> complaint || status=$?
+expect_equal "$status" 101
+grep -q "couldn't write" complaint
