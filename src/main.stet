@@ -36,6 +36,7 @@ Trials is cli.Cli
 
 const no_date_exit_code: u8 = 1
 const error_exit_code: u8 = 2
+const lost_output_exit_code: u8 = 101
 
 fn complain(mistake: Mistake) {
   Log.line("orrery: {system.unquoted_line(mistake.message())}")
@@ -108,6 +109,11 @@ fn run(command: Command) -> u8 {
 }
 
 fn main() -> u8 {
+  // Everything that was printed has been written out, or else the exit code says that it wasn't.
+  claim if result != lost_output_exit_code {
+    after Console.print(_) returned _ { Stdout.flush returned :done }
+  }
+
   command = cli.read<Command>("orrery") catch e { return cli.report(e) }
   run(command) catch e {
     match e {
