@@ -20,8 +20,8 @@ The two halves also run apart, so you can see that nothing but the positions get
       Venus was nudged 10 teeth back.
       Mars was nudged 3 teeth forward.
 
-`read --explain` shows the working. The exit code is 1 if no date fits, and 2 for a mistake in the
-command.
+`read --explain` shows the working. The exit code is 1 if no date fits, 2 for a mistake in the
+command, and 101 if the output couldn't be written.
 
 `tmp/orrery trials` scores 100,000 random tamperings of 0 to 10 wheels, in about 0.02 seconds. It
 takes `--count`, `--nudged` and `--seed`.
@@ -60,6 +60,7 @@ The commands and the game:
 - Every day has a date that can be typed, and prints as the date that was typed.
 - Ten numbers are taken as positions exactly if each is one of its wheel's teeth. Given those, the
   `read` command's result is 1 if no date fits, and otherwise 0.
+- A command's answer has all been written out by the time it ends, or else its exit code is 101.
 - The verdict's words begin with the date of the reading, or with "No date fits" if there's none.
 - In the game, only `crank`, `nudge` and `repair` change anything, and `nudge` leaves the game's date
   alone. With at most three wheels moved, `repair` keeps that date, and puts every wheel right.

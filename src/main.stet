@@ -108,12 +108,7 @@ fn run(command: Command) -> u8 {
   }
 }
 
-fn main() -> u8 {
-  // Everything that was printed has been written out, or else the exit code says that it wasn't.
-  claim if result != lost_output_exit_code {
-    after Console.print(_) returned _ { Stdout.flush returned :done }
-  }
-
+fn run_command_line() -> u8 {
   command = cli.read<Command>("orrery") catch e { return cli.report(e) }
   run(command) catch e {
     match e {
@@ -122,5 +117,20 @@ fn main() -> u8 {
     }
 
     error_exit_code
+  }
+}
+
+fn main() -> u8 {
+  // Everything that was printed has been written out, or else the exit code says that it wasn't.
+  claim if result != lost_output_exit_code {
+    after Console.print(_) returned _ { Stdout.flush returned :done }
+  }
+
+  exit_code = run_command_line()
+
+  // The runtime only reports lost output if main returns 0.
+  match Stdout.flush() {
+    :done => exit_code
+    else => io.report(lost_output_exit_code, "orrery: couldn't write the output")
   }
 }
