@@ -57,7 +57,8 @@ The machine and the reader:
   names it.
 
 The commands and the game:
-- Every day has a date that can be typed, and prints as the date that was typed.
+- The calendar runs from 0001-01-01 to 9999-12-31, a day at a time. Every day has a date that can be
+  typed, and prints as the date that was typed.
 - Ten numbers are taken as positions exactly if each is one of its wheel's teeth. Given those, the
   `read` command's result is 1 if no date fits, and otherwise 0.
 - A command's answer has all been written out by the time it ends, or else its exit code is 101.
@@ -74,7 +75,7 @@ start of the verdict, they stop at the values that get printed. So these rest on
 - The wording of `explain`. Tests read the printed table back, and check each row against the
   wheels, and its winner against the verdict.
 - The picture, the game's replies, and how `trials` draws and scores its tamperings.
-- That day 0 is 0001-01-01, and that the calendar needs four wheels, which is why six count as spare.
+- That the calendar needs four wheels, which is why six count as spare.
 - The speed, and so that no other part of a reading searches the calendar. A script gives 100,000
   trials five seconds.
 

@@ -21,6 +21,12 @@ pub proof fn typed_date_is_printed(text: Str) {
   claim if parse(text) is some(day) { "{date_of(day)}" == text }
 }
 
+// The calendar runs from 0001-01-01 to 9999-12-31, a day at a time.
+pub proof fn calendar_has_every_date(day: Day) {
+  claim parse("0001-01-01") == 0 and parse("9999-12-31") == 3_652_058
+  claim date_of(day).day_number() == date_of(0).day_number() + day
+}
+
 test parse {
   "0001-01-01"  => 0
   "1969-07-20"  => 718_997
