@@ -3,6 +3,18 @@ import random
 import ./reader
 import ./wheels { Day }
 
+// Sieves for the first day, in the calendar or after it, that puts these wheels where they are.
+fn first_day_shown(orrery: Orrery, titles: [Str]) -> Int {
+  var day = 0, step = 1
+  for wheel in Wheel.all {
+    if not titles.has(wheel.title) { continue }
+    while day % wheel.teeth != orrery.position(wheel) { day += step }
+    step *= wheel.teeth
+  }
+
+  day
+}
+
 // Checks each printed row against the wheels, and the rows with 7 votes against the verdict.
 // Returns whether a date won.
 fn check_table(orrery: Orrery) -> Bool {
@@ -13,7 +25,10 @@ fn check_table(orrery: Orrery) -> Bool {
   var winners = List<Text>()
   for line in lines[1..11] {
     cells = line.words().list()
-    if cells[4..] == ["past", "9999"] { continue }
+    if cells[4..] == ["past", "9999"] {
+      expect first_day_shown(orrery, cells[..4]) > 3_652_058
+      continue
+    }
 
     day = calendar.parse(cells[4]) else panic("a row has no date")
     agreeing = Wheel.all.filter(wheel => orrery.position(wheel) == day % wheel.teeth)
