@@ -19,6 +19,16 @@ test "every wheel gets nudged to each of its other teeth" {
   expect seen.size == Wheel.all.sum(wheel => wheel.teeth - 1)
 }
 
+test "the trials' days are spread over the whole calendar" {
+  var rng = random.new(1), by_tenth = [0; 10]
+  for _ in 0..10_000 {
+    (_, truth) = tampered(edit rng, 0)
+    by_tenth[truth.day * 10 / 3_652_059] += 1
+  }
+
+  expect by_tenth.all(count => 850 <= count <= 1150)  // five standard deviations either way
+}
+
 test "a reading is exact only if its culprits are right too" {
   truth = Reading { day: 5, offsets: [1, 0, 0, 0, 0, 0, 0, 0, 0, 0] }
   var score = Score { nudged: 1 }
