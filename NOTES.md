@@ -19,5 +19,6 @@
   on, and the exit code is still 0.
 - In `play`, `read` leaves the wheels where they are. `repair` moves them to the date that was read,
   even a wrong one, which is then the game's date. If no date fits, it moves nothing.
-- The picture has color only on a terminal, and not if NO_COLOR is set. Tooth 0 is at the top, and
-  the wheels turn clockwise. A small nudge may not move a planet visibly, but the key shows it.
+- The picture has color only on a terminal, and not if NO_COLOR is set. A nudged wheel is red, and
+  any other is cyan. Tooth 0 is at the top, and the wheels turn clockwise. A small nudge may not
+  move a planet visibly, but the key shows it.

@@ -29,3 +29,13 @@ test "color changes nothing but the color" (orrery: Orrery, day: Day) {
   for ink in Ink.all { colored = colored.replace("\u{1b}[{ink.escape_code}m", "") }
   expect colored.lines().map(line => line.trim_end()).join("\n") == draw(orrery, day, false)
 }
+
+test "a nudged wheel is red, and any other is cyan" (orrery: Orrery, day: Day) {
+  picture = draw(orrery, day, true)
+  for wheel in Wheel.all {
+    color = if orrery.position(wheel) == day % wheel.teeth { "1;36" } else { "1;31" }
+
+    // It's in the sky and in the key.
+    expect picture.count("\u{1b}[{color}m{wheel.title[..2]}") == 2
+  }
+}
