@@ -3,7 +3,13 @@
 ## Open questions about the spec
 - The spec asks "how far each moved", but a wheel's position can't show whole turns, or which way
   it went round. The orrery reports the shorter way, and forward if the two are equal. So a wheel
-  that's nudged by a whole turn, or nudged and put back, doesn't count as nudged.
+  that's nudged by a whole turn, or nudged and put back, doesn't count as nudged. And `mars+30` is
+  reported as "17 teeth back". Is that right, or should a nudge of over half a turn be refused?
+- The spec doesn't mention repairs. If the orrery has been fooled, `repair` takes the wrong date as
+  the game's, and only its "Cranked to" line shows it. Should it say "You fooled it!", as `read`
+  does?
+- The spec's 100,000 trial tamperings are taken to mean the `trials` command. A script of as many
+  for `play` takes about half a minute, since it draws 200,000 pictures. Does that need to be quick?
 
 ## Rules that must always hold
 1. An untouched orrery reads back the day that I set it to, and blames no wheel.

@@ -61,7 +61,7 @@ The commands and the game:
   typed, and prints as the date that was typed.
 - Ten numbers are taken as positions exactly if each is one of its wheel's teeth. Given those, the
   `read` command's result is 1 if no date fits, and otherwise 0.
-- A command's answer has all been written out by the time it ends, or else its exit code is 101.
+- A command that runs to its end has written out all that it printed, or else its result is 101.
 - The verdict's words begin with the date of the reading, or with "No date fits" if there's none.
 - In the game, only `crank`, `nudge` and `repair` change anything, and `nudge` leaves the game's date
   alone. With at most three wheels moved, `repair` keeps that date, and puts every wheel right.
