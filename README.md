@@ -9,7 +9,8 @@ recovers the date and says which wheels you moved, and how far.
     tmp/orrery play
 
 `play` draws the orrery, and takes `crank 2027-01-06`, `nudge mars+3 venus-10`, `read`, `explain`,
-`repair`, `show`, `help` and `quit`. It needs a font with braille characters.
+`repair`, `show`, `help` and `quit`. It needs a font with braille characters. If you fool it, `read`
+and `repair` both say so, and name the true date. After a repair, the wrong date is the game's.
 
 The two halves also run apart, so you can see that nothing but the positions gets through:
 

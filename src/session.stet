@@ -79,16 +79,20 @@ fn Session.hand_back(self) -> Text {
 fn Session.judgment(self, found: Reading?) -> Text {
   match found {
     none => "It's stumped, but it isn't fooled."
-    some(reading) if reading.day != @day => {
-      "You fooled it! The date was really {calendar.date_of(@day)}."
-    }
+    some(reading) if reading.day != @day => fooled_line(@day)
     some(_) => "It's right. It takes {nudge_limit + 1} wheels to fool it, if you can find how."
   }
+}
+
+fn fooled_line(true_day: Day) -> Text {
+  "You fooled it! The date was really {calendar.date_of(true_day)}."
 }
 
 // A fooled orrery repairs itself to the wrong day, which is its day from then on.
 fn Session.repair(edit self) -> Text {
   found = reader.read(@orrery)
   reading = found else return report.verdict(found)
-  @crank(reading.day)
+  true_day = @day
+  view = @crank(reading.day)
+  if reading.day == true_day { view } else { "{view}\n{fooled_line(true_day)}" }
 }

@@ -1,3 +1,6 @@
+import time
+import ./wheels { Nudge, Wheel }
+
 fn Session.enter(edit self, line: Str) -> Text { @obey(words.parse_order(line)) else "" }
 
 test "nudges add up, and cranking clears them" {
@@ -57,4 +60,34 @@ test "four well-chosen nudges pass for another day" {
   expect reply.contains("The date is 2186-10-05")
   expect reply.contains("You fooled it! The date was really 1969-07-20.")
   expect session.enter("repair").contains("2186-10-05, with 0 wheels nudged")
+}
+
+// Moves all ten wheels to where `other` puts them, and then makes a few more nudges.
+fn disguised(day: Day, other: Day, nudges: [Nudge]) -> Session {
+  var session = Session()
+  _ = session.obey(:crank(day))
+  _ = session.obey(:nudge(Wheel.all.map(wheel => Nudge { wheel, teeth: other - day })))
+  _ = session.obey(:nudge(copy nudges))
+  session
+}
+
+type FewNudges = List<Nudge> where it.size <= 3
+
+test "a repair names the date that it loses, once" (day: Day, other: Day, nudges: FewNudges) {
+  read_day = each(day, other)
+  var session = disguised(day, read_day, nudges), untouched = Session()
+  view = untouched.obey(:crank(read_day)) else ""
+  lost = time.Date.from_day_number(day - 719_162)
+  confession = if read_day == day { "" } else { "\nYou fooled it! The date was really {lost}." }
+
+  expect session.enter("repair") == view + confession
+  expect session == untouched
+  expect session.enter("repair") == view
+}
+
+test "each fooled repair names the date from just before it" {
+  var session = disguised(0, 3_652_058, [])
+  expect session.enter("repair").ends_with("\nYou fooled it! The date was really 0001-01-01.")
+  _ = session.enter("nudge mars-79335 ceres-79335 jupiter-79335 saturn-79335")
+  expect session.enter("repair").ends_with("\nYou fooled it! The date was really 9999-12-31.")
 }
