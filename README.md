@@ -66,16 +66,19 @@ The commands and the game:
 - The verdict's words begin with the date of the reading, or with "No date fits" if there's none.
 - In the game, only `crank`, `nudge` and `repair` change anything, and `nudge` leaves the game's date
   alone. With at most three wheels moved, `repair` keeps that date, and puts every wheel right.
+- The reply to `repair` ends with "You fooled it!" and the date from just before, when and only when
+  it changes the game's date. The rest of it is just what `show` would then give, or "No date fits".
 
 ## What's only tested
 The proofs start once the user's words have become dates, numbers, nudges and orders. Apart from the
-start of the verdict, they stop at the values that get printed. So these rest on tests:
+start of the verdict and the reply to `repair`, they stop at the values that get printed. So these
+rest on tests:
 - Reading the command line, a nudge's words and the game's lines, and passing on the exit code.
 - What each command prints, including the lines that name the culprits. A test runs `crank` and then
   `read` on generated dates and nudges, and compares the whole output with a model's.
 - The wording of `explain`. Tests read the printed table back, and check each row against the
   wheels, and its winner against the verdict.
-- The picture, the game's replies, and how `trials` draws and scores its tamperings.
+- The picture, the game's other replies, and how `trials` draws and scores its tamperings.
 - That the calendar needs four wheels, which is why six count as spare.
 - The speed, and so that no other part of a reading searches the calendar. A script gives 100,000
   trials five seconds.

@@ -44,6 +44,22 @@ pub fn Session.obey(edit self, order: Order) -> Text? {
     @day == old @day and @orrery.wheels_against(@day) == 0
   }
 
+  // A repair replies with the picture or "No date fits", and adds a line if the date changed.
+  claim if order is :repair {
+    result is some(reply)
+      and if @day != old @day {
+        reply == "{@view()}\nYou fooled it! The date was really {calendar.date_of(old @day)}."
+      } else {
+        reply == if reader.read(old @orrery) is none { report.verdict(none) } else { @view() }
+      }
+  }
+
+  // A player never loses their date without being told, and is never told so while they have it.
+  claim if order is :repair and result is some(reply) {
+    reply.ends_with("You fooled it! The date was really {calendar.date_of(old @day)}.")
+      == (@day != old @day)
+  }
+
   match order {
     :crank(day) => @crank(day)
     :nudge(nudges) => {
