@@ -68,6 +68,8 @@ The commands and the game:
   alone. With at most three wheels moved, `repair` keeps that date, and puts every wheel right.
 - The reply to `repair` ends with "You fooled it!" and the date from just before, when and only when
   it changes the game's date. The rest of it is just what `show` would then give, or "No date fits".
+- Every trial that `trials` counts is a new tampering whose wheels were put to the reader. It's scored
+  as exact, no date or fooled by comparing that answer with the record of what was done.
 
 ## What's only tested
 The proofs start once the user's words have become dates, numbers, nudges and orders. Apart from the
@@ -78,7 +80,8 @@ rest on tests:
   `read` on generated dates and nudges, and compares the whole output with a model's.
 - The wording of `explain`. Tests read the printed table back, and check each row against the
   wheels, and its winner against the verdict.
-- The picture, the game's other replies, and how `trials` draws and scores its tamperings.
+- The picture, the game's other replies, and the wording of the table from `trials`.
+- How `trials` draws its tamperings and records them, and that it runs as many as you asked for.
 - That the calendar needs four wheels, which is why six count as spare.
 - The speed, and so that no other part of a reading searches the calendar. A script gives 100,000
   trials five seconds.

@@ -159,6 +159,18 @@ test "trials scores each number of nudged wheels, or just one" with scenarios {
   })
 }
 
+test "four trials of three wheels are all read exactly" with scenarios {
+  with_tool(() => {
+    tried = run_command("trials --count 4 --nudged 3 --seed 1")
+    expect tried.exit_code == 0 and tried.stderr == ""
+
+    [header, row, summary] = tried.stdout.lines() else panic("expected three lines")
+    expect header == "nudged  trials  exact  no date fits  fooled"
+    expect row == "     3       4      4             0       0"
+    expect summary.starts_with("4 trials in ") and summary.ends_with(" s, with seed 1.")
+  })
+}
+
 test "the seed that trials prints repeats its run" with scenarios {
   with_tool(() => {
     // Only the few trials that pass for another day can tell one seed from another.

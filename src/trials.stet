@@ -17,11 +17,36 @@ pub fn Score.breaks_guarantee(self) -> Bool { @nudged <= nudge_limit and @exact 
 pub fn run(count: Int, nudge_counts: [NudgeCount], seed: Int) -> List<Score> {
   require count >= 0
 
+  // Each trial is a new tampering, which is put to the reader and scored by the reader's answer.
+  claim tampered.calls.size == Score.record.calls.size
+  claim reader.read.calls.size == Score.record.calls.size
+  claim before Score.record(score, found, truth) {
+    last tampered(_, nudged) returned (orrery, done)
+      and nudged == score.nudged
+      and done == truth
+      and last reader.read(orrery) returned found
+  }
+
+  // The table counts those trials and no others, and nothing else changes a row.
+  claim result.sum(row => row.exact + row.no_date + row.fooled) == Score.record.calls.size
+  claim every row in result { is_as_recorded(row) }
+
   var rng = random.new(seed), scores = List<Score>()
   for at, nudged in nudge_counts {
+    invariant scores.sum(row => row.exact + row.no_date + row.fooled) == Score.record.calls.size
+    invariant every row in scores { is_as_recorded(row) }
+
     share = count / nudge_counts.size + Int(at < count % nudge_counts.size)
     var score = Score { nudged }
     for _ in 0..share {
+      invariant scores.sum(row => row.exact + row.no_date + row.fooled)
+          + score.exact
+          + score.no_date
+          + score.fooled
+        == Score.record.calls.size
+      invariant every row in scores { is_as_recorded(row) }
+      invariant is_as_recorded(score)
+
       (orrery, truth) = tampered(edit rng, nudged)
       score.record(reader.read(orrery), truth)
     }
@@ -32,7 +57,17 @@ pub fn run(count: Int, nudge_counts: [NudgeCount], seed: Int) -> List<Score> {
   scores
 }
 
+// The row has no trials, or is just as the scoring of a trial left it.
+spec fn is_as_recorded(row: Score) -> Bool {
+  row == (Score { nudged: row.nudged }) or any Score.record(score) returned _ { score == row }
+}
+
 fn Score.record(edit self, found: Reading?, truth: Reading) {
+  claim @nudged == old @nudged
+  claim @exact == old @exact + Int(found == truth)
+  claim @no_date == old @no_date + Int(found is none)
+  claim @fooled == old @fooled + Int(found is not none and found != truth)
+
   match found {
     none => @no_date += 1
     some(reading) if reading == truth => @exact += 1
