@@ -68,8 +68,9 @@ The commands and the game:
   alone. With at most three wheels moved, `repair` keeps that date, and puts every wheel right.
 - The reply to `repair` ends with "You fooled it!" and the date from just before, when and only when
   it changes the game's date. The rest of it is just what `show` would then give, or "No date fits".
-- Every trial that `trials` counts is a new tampering whose wheels were put to the reader. It's scored
-  as exact, no date or fooled by comparing that answer with the record of what was done.
+- Every trial that `trials` counts is a new tampering whose wheels were put to the reader. It's
+  scored as exact, no date or fooled by comparing that answer with the record of what was done. The
+  table is made from those scores.
 
 ## What's only tested
 The proofs start once the user's words have become dates, numbers, nudges and orders. Apart from the
@@ -91,4 +92,5 @@ and on every tampering of up to three wheels on the first and last of them. Othe
 reader with a plain version that tries all 210 sets of four.
 
 ## What's checked as it runs
-`trials` panics if any of its tamperings of up to three wheels is misread.
+`trials` panics if any of its tamperings of up to three wheels is misread. It's proved that the
+check lets no such table pass, and a test hands it misread trials and expects the panic.

@@ -6,7 +6,7 @@ import terminal
 import ./reader
 import ./report
 import ./session { Session }
-import ./trials { NudgeCount }
+import ./trials { NudgeCount, Score }
 import ./wheels { Orrery, wheel_count }
 import ./words { Mistake }
 
@@ -83,7 +83,15 @@ fn read(positions: [Int], options: Read) -> u8 {
   if reading is none { no_date_exit_code } else { 0 }
 }
 
-fn run_trials(options: Trials) -> u8 {
+// The real reader never misreads within the limit, so a test passes an experiment that does.
+fn run_trials(options: Trials, experiment: fn(Int, [NudgeCount], Int) -> List<Score>) -> u8 {
+  // It doesn't return if its table has a misread tampering of up to three wheels.
+  claim if succeeds {
+    every report.scoreboard(shown) returned _ {
+      every row in shown { row.nudged > 3 or row.no_date + row.fooled == 0 }
+    }
+  }
+
   seed = options.seed else Random.below(1_000_000)
   nudge_counts: List<NudgeCount> = match options.nudged {
     some(nudged) => [nudged]
@@ -91,7 +99,7 @@ fn run_trials(options: Trials) -> u8 {
   }
 
   start = Clock.monotonic()
-  scores = trials.run(options.count, nudge_counts, seed)
+  scores = experiment(options.count, nudge_counts, seed)
   seconds = (Clock.monotonic() - start).float_seconds()
   Console.print(report.scoreboard(scores))
   Console.print("{options.count.with_noun("trial")} in {seconds.to_fixed(3)} s, with seed {seed}.")
@@ -100,11 +108,14 @@ fn run_trials(options: Trials) -> u8 {
 }
 
 fn run(command: Command) -> u8 {
+  // The table that's shown is the real experiment's.
+  claim before report.scoreboard(shown) { last trials.run returned scores and scores == shown }
+
   match command {
     :play => play()
     :crank(date, nudges) => crank(date, nudges)
     :read(positions, options) => read(positions, options)
-    :trials(options) => run_trials(options)
+    :trials(options) => run_trials(options, trials.run)
   }
 }
 

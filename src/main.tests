@@ -1,4 +1,6 @@
 // These tests run the real main on a simulated machine.
+import sim
+import tasks
 import time
 import server/scenarios { CommandResult, becomes_true, run_command, start_command }
 import ./wheels { Day, Wheel }
@@ -169,6 +171,22 @@ test "four trials of three wheels are all read exactly" with scenarios {
     expect row == "     3       4      4             0       0"
     expect summary.starts_with("4 trials in ") and summary.ends_with(" s, with seed 1.")
   })
+}
+
+test "trials panics if it misreads up to three wheels, but not more" {
+  nudged: NudgeCount = each(0..=10)
+  misread = each(Score { nudged, exact: 3, no_date: 1 }, Score { nudged, exact: 3, fooled: 1 })
+  sound = Score { nudged: 3, exact: 4 }
+  scores: List<Score> = each([misread], [misread, sound], [sound, misread])
+  options = Trials { count: 4, nudged: 3, seed: 1 }
+
+  sim.allow_panics(1)
+  exit_code: u8? = tasks.isolated(() => run_trials(options, (_, _, _) => copy scores)) catch stop {
+    expect stop.reason is :panic
+    none
+  }
+
+  expect exit_code == if nudged <= 3 { none } else { 0 }
 }
 
 test "the seed that trials prints repeats its run" with scenarios {
