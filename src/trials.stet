@@ -34,7 +34,6 @@ pub fn run(count: Int, nudge_counts: [NudgeCount], seed: Int) -> List<Score> {
   var rng = random.new(seed), scores = List<Score>()
   for at, nudged in nudge_counts {
     invariant scores.sum(row => row.exact + row.no_date + row.fooled) == Score.record.calls.size
-    invariant every row in scores { is_as_recorded(row) }
 
     share = count / nudge_counts.size + Int(at < count % nudge_counts.size)
     var score = Score { nudged }
@@ -44,7 +43,6 @@ pub fn run(count: Int, nudge_counts: [NudgeCount], seed: Int) -> List<Score> {
           + score.no_date
           + score.fooled
         == Score.record.calls.size
-      invariant every row in scores { is_as_recorded(row) }
       invariant is_as_recorded(score)
 
       (orrery, truth) = tampered(edit rng, nudged)

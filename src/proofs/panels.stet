@@ -54,7 +54,7 @@ proof fn chinese_remainder(panel: Panel, orrery: Orrery, day: Day) {
   turns_are_whole_periods(weights[0], wheels[0].teeth, period, day)
   turns_are_whole_periods(weights[1], wheels[1].teeth, period, day)
   turns_are_whole_periods(weights[2], wheels[2].teeth, period, day)
-  turns_are_whole_periods(weights[3], wheels[3].teeth, period, day)
+  turns_are_whole_periods(weights[3], wheels[3].teeth, period, day)  // all four alike
 
   // Apart from the day itself, all of that is whole periods.
   periods = (weights[0] + weights[1] + weights[2] + weights[3]) / period * day
@@ -62,6 +62,8 @@ proof fn chinese_remainder(panel: Panel, orrery: Orrery, day: Day) {
     - periods_dropped(weights[1], wheels[1].teeth, period, day)
     - periods_dropped(weights[2], wheels[2].teeth, period, day)
     - periods_dropped(weights[3], wheels[3].teeth, period, day)
+
+  // So the day is the remainder.
   division_is_unique(panel.weighted_sum(orrery), period, periods, day)
 }
 
