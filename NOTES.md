@@ -4,18 +4,27 @@
 None.
 
 ## Rules that must always hold
+With C wheels covered, the limit is (6 − C) / 2 nudged wheels in sight, rounded down. With seven or
+more covered, nothing is within it.
+
 1. An untouched orrery reads back the day that I set it to, and blames no wheel.
-2. If I nudge at most three wheels, which is half of the six spare ones, it finds my date.
-3. It then names exactly the wheels that I nudged, and how far each one moved.
-4. It says that no date fits when, and only when, every date would need more than three nudges.
-5. It doesn't peek: its answer depends on the wheels' positions and nothing else.
+2. If twice the nudged wheels in sight, plus the covered ones, come to six or less, it finds my date.
+3. It then names exactly the wheels in sight that I nudged, and how far each one moved, and says
+   where each covered wheel belongs.
+4. It names a date only if four wheels are in sight and that date fits within the limit. With fewer
+   it says "Too few wheels". Otherwise it says that no date fits when, and only when, every date
+   would need more nudges than the limit.
+5. It doesn't peek: its answer depends on which wheels are in sight, their positions and nothing else.
 6. It never searches the calendar day by day, so 100,000 trial tamperings take seconds at most.
    That means the `trials` command. A script for `play` needn't be as quick.
 7. A repair says "You fooled it!" when, and only when, it changes the game's date, and it names the
    date that I lost.
-8. With at most three wheels nudged, a repair keeps my date and puts every wheel right.
+8. Within the limit, a repair keeps my date, and uncovers every wheel and puts it right.
 9. Every trial that `trials` counts was really put to the reader, and is scored by what the reader
    says of its wheels.
+10. Nothing that's printed while a wheel is covered depends on where that wheel stands.
+11. "It takes 4 wheels to fool it" gives the fewest wheels in sight that could, counted from an
+    untouched orrery. For 0 to 6 covered, that's 4, 4, 3, 3, 2, 2 and 1.
 
 ## Other rules that a user would notice
 - How far a wheel moved is the shorter way round, and forward on a tie. A whole turn is no nudge,
@@ -24,11 +33,22 @@ None.
 - `play` starts on 1969-07-20, and only greets and prompts if its input is a terminal.
 - In `play`, a line with a mistake changes nothing. It's reported on standard error, the game goes
   on, and the exit code is still 0.
-- In `play`, `read` leaves the wheels where they are. `repair` moves them to the date that was read,
-  even a wrong one, which is then the game's date. If no date fits, it moves nothing.
+- In `play`, `read` leaves the wheels where they are. `repair` uncovers all ten and moves them to
+  the date that was read, even a wrong one, which is then the game's date. If it reads no date, it
+  prints the verdict and changes nothing.
+- In `play`, a covered wheel keeps its position and can still be nudged. Covering or uncovering it
+  twice is harmless, and `crank` uncovers every wheel. `mars=x` is only for the `crank` command.
+- While a wheel is covered, the picture has no planet or `()` for it, its key has `x`, and the line
+  under the picture counts only the nudged wheels in sight.
+- With too few wheels, `explain` and `read --explain` give that verdict once, and no table. The
+  game's `read` adds "It's stumped, but it isn't fooled."
+- `X` is as good as `x`, in `crank` and in `read`.
+- `trials --covered C` takes 0 to 6, draws the covered wheels afresh for each trial, and nudges only
+  wheels in sight, so a `--nudged` above 10 − C is a mistake. With none covered, a seed gives the
+  table that it always has.
 - A repair that reads another date than the game's adds a last line, after its picture and its
   "Cranked to" line: "You fooled it! The date was really 1969-07-20." That's the game's date from
   just before the repair. The line comes even if no wheel has to move, and not on a second `repair`.
-- The picture has color only on a terminal, and not if NO_COLOR is set. A nudged wheel is red, and
-  any other is cyan. Tooth 0 is at the top, and the wheels turn clockwise. A small nudge may not
-  move a planet visibly, but the key shows it.
+- The picture has color only on a terminal, and not if NO_COLOR is set. A nudged wheel in sight is
+  red, and any other is cyan, even a covered one's name in the key. Tooth 0 is at the top, and the
+  wheels turn clockwise. A small nudge may not move a planet visibly, but the key shows it.
