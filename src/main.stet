@@ -13,8 +13,8 @@ import ./words { Mistake }
 // An orrery that keeps its date as remainders on ten wheels, and can tell which ones you nudged.
 type Command =
   | play  // crank it, nudge it and hand it back, a line at a time
-  // print the positions for a date, after nudges like mars+3
-  | crank(date: Text, nudges: List<Text>)
+  // print the positions for a date, after nudges like mars+3 and covers like venus=x
+  | crank(date: Text, changes: List<Text>)
   | read(positions: List<Int>, Read)  // find the date and the nudged wheels, from ten positions
   | trials(Trials)                    // tamper at random many times, and score the readings
 
@@ -62,10 +62,16 @@ fn play() -> u8 {
   }
 }
 
-fn crank(date: Str, nudges: [Text]) -> u8 {
-  day = words.parse_day(date)
-  orrery = Orrery.cranked_to(day).after(nudges.map(word => words.parse_nudge(word)))
-  Console.print(orrery.positions.map(position => "{position}").join(" "))
+fn crank(date: Str, changes: [Text]) -> u8 {
+  var orrery = Orrery.cranked_to(words.parse_day(date))
+  for word in changes {
+    match words.parse_change(word) {
+      :nudge(nudge) => orrery.nudge(nudge.wheel, nudge.teeth)
+      :cover(wheel) => orrery.set_covered([wheel], true)
+    }
+  }
+
+  Console.print(report.positions(orrery.sight()))
   0
 }
 
@@ -113,7 +119,7 @@ fn run(command: Command) -> u8 {
 
   match command {
     :play => play()
-    :crank(date, nudges) => crank(date, nudges)
+    :crank(date, changes) => crank(date, changes)
     :read(positions, options) => read(positions, options)
     :trials(options) => run_trials(options, trials.run)
   }

@@ -19,6 +19,15 @@ test "crank prints the positions, after any nudges" with scenarios {
   })
 }
 
+test "crank prints x for a covered wheel, even if it's also nudged" with scenarios {
+  with_tool(() => {
+    expect run_command("crank 1969-07-20 venus=x mars+3 venus-10 Pluto=X")
+      == CommandResult { stdout: "21 x 32 41 20 45 52 23 51 x\n" }
+    expect run_command("crank 1969-07-20 venus+1 venus=x venus=x")
+      == CommandResult { stdout: "21 x 32 38 20 45 52 23 51 20\n" }
+  })
+}
+
 test "crank refuses a bad date or nudge" with scenarios {
   with_tool(() => {
     expect run_command("crank 2027-02-29")

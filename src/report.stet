@@ -4,7 +4,13 @@ import ./calendar
 import ./reader { Reading }
 import ./trials { Score }
 import ./vote
-import ./wheels { Orrery, Wheel, nudge_limit, wheel_count }
+import ./wheels { Orrery, Sight, Wheel, nudge_limit, wheel_count }
+
+pub fn position(sight: Sight, wheel: Wheel) -> Text {
+  if sight.position(wheel) is some(tooth) { "{tooth}" } else { "x" }
+}
+
+pub fn positions(sight: Sight) -> Text { Wheel.all.map(wheel => position(sight, wheel)).join(" ") }
 
 pub fn verdict(found: Reading?) -> Text {
   claim match found {

@@ -1,4 +1,4 @@
-// The machine: its wheels, where a day puts them, and what a nudge does.
+// The machine: its wheels, where a day puts them, what a nudge does, and what a cover hides.
 
 // No two tooth counts share a factor. The four smallest multiply to 3,728,745, which is more than
 // the days in the calendar, so any four wheels determine the day, and the other six are spare.
@@ -29,13 +29,17 @@ pub const calendar_days = 3_652_059
 
 pub type Day = Int where 0 <= it < calendar_days
 
-// The tooth that each wheel shows, in the order of `Wheel`. An Orrery keeps no other record of its
-// day, so nothing that's handed one can peek.
-pub type Orrery { pub readonly positions: [u8; wheel_count] }
+// The tooth that each wheel is on, and whether it's covered, in the order of `Wheel`. An Orrery
+// keeps no other record of its day, so nothing that's handed one can peek.
+pub type Orrery {
+  pub readonly positions: [u8; wheel_count],
+  pub readonly covered: [Bool; wheel_count] = [false; wheel_count],
+}
   claim every wheel: Wheel { @positions[Int(wheel)] < wheel.teeth }
 
 pub fn Orrery.cranked_to(day: Day) -> Orrery {
   claim every wheel: Wheel { result.position(wheel) == day % wheel.teeth }
+  claim every wheel: Wheel { not result.is_covered(wheel) }
   claim never panics
 
   var positions = [u8(0); wheel_count]
@@ -61,6 +65,8 @@ pub fn Orrery.showing(shown: [Int; wheel_count]) -> Orrery {
 }
 
 pub fn Orrery.position(self, wheel: Wheel) -> Int { @positions[Int(wheel)] }
+
+pub fn Orrery.is_covered(self, wheel: Wheel) -> Bool { @covered[Int(wheel)] }
 
 // Counts the wheels that aren't where this day would put them.
 pub fn Orrery.wheels_against(self, day: Day) -> Int {
@@ -89,6 +95,8 @@ pub fn Orrery.nudge(edit self, wheel: Wheel, teeth: Int) {
     other == wheel or @position(other) == (old self).position(other)
   }
 
+  claim @covered == old @covered
+
   // Whole turns are dropped first, so that a huge nudge can't overflow the sum.
   @positions[Int(wheel)] = u8((@position(wheel) + teeth.floor_mod(wheel.teeth)) % wheel.teeth)
 }
@@ -105,6 +113,7 @@ pub fn Orrery.after(self, nudges: [Nudge]) -> Orrery {
     result.position(wheel) == (@position(wheel) + total_turn(nudges, wheel)).floor_mod(wheel.teeth)
   }
 
+  claim result.covered == @covered
   claim never panics
 
   var nudged = self
@@ -119,3 +128,37 @@ pub fn Orrery.after(self, nudges: [Nudge]) -> Orrery {
 
   nudged
 }
+
+// Covers these wheels, or uncovers them.
+pub fn Orrery.set_covered(edit self, wheels: [Wheel], is_covered: Bool) {
+  claim @positions == old @positions
+  claim every wheel: Wheel {
+    @is_covered(wheel) == if wheels.has(wheel) { is_covered } else { (old self).is_covered(wheel) }
+  }
+
+  for wheel in wheels { @covered[Int(wheel)] = is_covered }
+}
+
+// What can be seen of an orrery: each wheel's tooth, or none if it's covered. Whatever is printed
+// is made from this and not from the Orrery, so that it can't give a covered wheel away.
+pub type Sight { pub readonly positions: [u8?; wheel_count] }
+  claim every wheel: Wheel {
+    if @positions[Int(wheel)] is some(tooth) { tooth < wheel.teeth }
+  }
+
+pub fn Orrery.sight(self) -> Sight {
+  claim every wheel: Wheel {
+    result.position(wheel) == if @is_covered(wheel) { none } else { @position(wheel) }
+  }
+
+  claim never panics
+
+  var positions: [u8?; wheel_count] = [none; wheel_count]
+  for at in 0..wheel_count {
+    if not @covered[at] { positions[at] = @positions[at] }
+  }
+
+  Sight { positions }
+}
+
+pub fn Sight.position(self, wheel: Wheel) -> Int? { Int(try @positions[Int(wheel)]) }

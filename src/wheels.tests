@@ -39,3 +39,13 @@ test "nudges of one wheel add up, even past the largest Int" {
   nudges = [huge, Nudge { wheel: :mars, teeth: 3 }, huge, Nudge { wheel: :mars, teeth: -4 }]
   expect Orrery.cranked_to(0).after(nudges).positions == [0, 0, 0, 46, 0, 0, 0, 0, 0, 15]
 }
+
+test "a covered wheel is out of sight, but keeps its position and can be nudged" {
+  var orrery = Orrery.cranked_to(50)
+  orrery.set_covered([:venus, :pluto, :venus], true)
+  orrery.nudge(:venus, 2)
+  expect orrery.sight().positions == [9, none, 5, 3, 1, 50, 50, 50, 50, none]
+
+  orrery.set_covered([:venus, :mars], false)
+  expect orrery.sight().positions == [9, 9, 5, 3, 1, 50, 50, 50, 50, none]
+}

@@ -5,6 +5,9 @@ import ./wheels { Day, Nudge, Orrery, Wheel, wheel_count }
 // A line of the game.
 pub type Order = crank(Day) | nudge(List<Nudge>) | read | explain | repair | show | help | quit
 
+// A word after the date, in the `crank` command.
+pub type Change = nudge(Nudge) | cover(Wheel)
+
 pub type Mistake =
   | bad_order
   | bad_date(Text)
@@ -28,15 +31,25 @@ pub fn Mistake.message(self) -> Text {
 
 pub fn parse_day(word: Str) -> Day { calendar.parse(word) else fail Mistake.bad_date(word) }
 
+fn parse_wheel(name: Str) -> Wheel {
+  Wheel.from_name(name.lower_ascii()) else fail Mistake.unknown_wheel(name)
+}
+
 const signs = ascii_set("+-")
 
 // Reads a wheel's name and a signed number of teeth, such as mars+3.
 pub fn parse_nudge(word: Str) -> Nudge {
   sign_at = word.find_in(signs) else fail Mistake.bad_nudge(word)
   teeth = word[sign_at..].to_int() else fail Mistake.bad_nudge(word)
-  name = word[..sign_at]
-  wheel = Wheel.from_name(name.lower_ascii()) else fail Mistake.unknown_wheel(name)
-  Nudge { wheel, teeth }
+  Nudge { wheel: parse_wheel(word[..sign_at]), teeth }
+}
+
+// Reads a nudge, or a cover such as venus=x.
+pub fn parse_change(word: Str) -> Change {
+  match word.cut('=') {
+    (name, some("x" | "X")) => :cover(parse_wheel(name))
+    else => :nudge(parse_nudge(word))
+  }
 }
 
 pub fn parse_positions(numbers: [Int]) -> Orrery {
@@ -82,4 +95,11 @@ test "a nudge is a wheel and a signed number" {
 
   word = each("", "mars", "mars3", "mars+", "mars+-3", "mars+1.5", "mars+9223372036854775808")
   expect parse_nudge(word) fails :bad_nudge(_)
+}
+
+test "a change is a nudge, or a wheel and =x" {
+  expect parse_change("mars+3") == :nudge(Nudge { wheel: :mars, teeth: 3 })
+  expect parse_change(each("venus=x", "Venus=X")) == :cover(:venus)
+  expect parse_change("vulcan=x") fails :unknown_wheel("vulcan")
+  expect parse_change(each("x", "venus=", "venus=3", "venus=xx", "venus=x=x")) fails :bad_nudge(_)
 }
