@@ -1,38 +1,39 @@
-// Why three nudges can't disguise a day: any two days differ on at least seven wheels.
-import ./wheels { Day, Orrery, Wheel, nudge_limit, wheel_count }
+// Why nudges within the limit can't disguise a day: any two days differ on at least seven wheels.
+import ./wheels { Day, Sight, Wheel, wheel_count }
 
-pub proof fn no_other_day_fits(orrery: Orrery, day: Day) {
-  require orrery.wheels_against(day) <= nudge_limit
+pub proof fn no_other_day_fits(sight: Sight, day: Day) {
+  require sight.fits(day)
   claim every other: Day {
-    if orrery.wheels_against(other) <= nudge_limit { other == day }
+    if sight.fits(other) { other == day }
   } by {
-    only_one_day_fits(orrery, day, other)
+    only_one_day_fits(sight, day, other)
   }
 }
 
-// No positions are within three nudges of two different days.
-pub proof fn only_one_day_fits(orrery: Orrery, a: Day, b: Day) {
-  require orrery.wheels_against(a) <= nudge_limit, orrery.wheels_against(b) <= nudge_limit
+// No positions are within the limit of two different days.
+pub proof fn only_one_day_fits(sight: Sight, a: Day, b: Day) {
+  require sight.fits(a), sight.fits(b)
   claim a == b
 
-  // A wheel that's against neither day turns a whole number of times between them. At least four
-  // wheels are like that, which would put the days further apart than the calendar is long.
+  // A wheel in sight that's against neither day turns a whole number of times between them. At
+  // least four are like that, which would put the days further apart than the calendar is long.
   if a != b {
     (early, late) = (min(a, b), max(a, b))
-    others_divide_the_gap(orrery, early, late, wheel_count)
+    others_divide_the_gap(sight, early, late, wheel_count)
     multiple_is_large(late - early, wheel_count)
   }
 }
 
-proof fn others_divide_the_gap(orrery: Orrery, early: Day, late: Day, first_wheels: Int) {
+proof fn others_divide_the_gap(sight: Sight, early: Day, late: Day, first_wheels: Int) {
   require early < late, 0 <= first_wheels <= wheel_count
   claim divisor_count(late - early, first_wheels)
-      + Wheel.all[..first_wheels].count(wheel => orrery.position(wheel) != early % wheel.teeth)
-      + Wheel.all[..first_wheels].count(wheel => orrery.position(wheel) != late % wheel.teeth)
+      + Wheel.all[..first_wheels].count(wheel => sight.is_against(wheel, early))
+      + Wheel.all[..first_wheels].count(wheel => sight.is_against(wheel, late))
+      + Wheel.all[..first_wheels].count(wheel => sight.is_covered(wheel))
     >= first_wheels
   decreases first_wheels
 
-  if first_wheels > 0 { others_divide_the_gap(orrery, early, late, first_wheels - 1) }
+  if first_wheels > 0 { others_divide_the_gap(sight, early, late, first_wheels - 1) }
 }
 
 // Counts the wheels, among the first few, that make a whole number of turns in this many days.

@@ -78,13 +78,13 @@ fn crank(date: Str, changes: [Text]) -> u8 {
 fn read(positions: [Int], options: Read) -> u8 {
   // The exit code is 1 if no date fits, and 0 if one does.
   claim if words.parse_positions(positions) returns orrery {
-    succeeds and result == if reader.read(orrery) is none { 1 } else { 0 }
+    succeeds and result == if reader.read(orrery.sight()) is none { 1 } else { 0 }
   }
 
   orrery = words.parse_positions(positions)
-  if options.explain { Console.print(report.working(orrery)) }
+  if options.explain { Console.print(report.working(orrery.sight())) }
 
-  reading = reader.read(orrery)
+  reading = reader.read(orrery.sight())
   Console.print(report.verdict(reading))
   if reading is none { no_date_exit_code } else { 0 }
 }

@@ -26,7 +26,7 @@ pub fn draw(orrery: Orrery, day: Day, has_color: Bool) -> Text {
   var marks = Map<Cell, Text>()
   marks[Cell { x: 0, y: 0 }] = Ink.sun.paint("**", has_color)
   for wheel in Wheel.all {
-    ink = ink_for(orrery.offset(wheel, day))
+    ink = ink_for(orrery.sight().offset(wheel, day))
     marks[cell_of(wheel, day % wheel.teeth)] = ink.paint("()", has_color)
     marks[cell_of(wheel, orrery.position(wheel))] = ink.paint(wheel.title[..2], has_color)
   }
@@ -54,7 +54,7 @@ fn ink_for(offset: Int) -> Ink {
 }
 
 fn key_line(orrery: Orrery, wheel: Wheel, day: Day, has_color: Bool) -> Text {
-  offset = orrery.offset(wheel, day)
+  offset = orrery.sight().offset(wheel, day)
   name = ink_for(offset).paint(wheel.title.pad_end(7), has_color)
   line = "{name} {"{orrery.position(wheel)}".pad_start(2)} of {wheel.teeth}"
   if offset == 0 { line } else { "{line}  nudged {if offset > 0 { "+" } else { "" }}{offset}" }

@@ -1,3 +1,5 @@
+import ./helpers { with_covers }
+
 const three_nudges: [u8] = embed "golden/three_nudges.txt"
 
 test "draws the planets, where the nudged ones belong, and the key" {
@@ -31,7 +33,7 @@ test "color changes nothing but the color" (orrery: Orrery, day: Day) {
 }
 
 test "a nudged wheel is red, and any other is cyan" (orrery: Orrery, day: Day) {
-  picture = draw(orrery, day, true)
+  picture = draw(with_covers(orrery, 0), day, true)
   for wheel in Wheel.all {
     color = if orrery.position(wheel) == day % wheel.teeth { "1;36" } else { "1;31" }
 

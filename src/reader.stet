@@ -1,37 +1,37 @@
-// Recovers the day from the wheels' positions alone.
+// Recovers the day from the positions of the wheels in sight alone.
 //
 // Any four untouched wheels give the true day, by the Chinese remainder theorem. There are 210 sets
-// of four, but ten are enough. Take the wheels as five pairs: three nudges spoil at most three of
-// them, which leaves two whole. So each two pairs form a panel, each panel proposes a day, and a
-// day wins if at most three of all the wheels are against it.
+// of four, but ten are enough. Take the wheels in sight as pairs: there are two more pairs than the
+// limit on nudges, so two of them are whole. So each two pairs form a panel, each panel proposes a
+// day, and a day wins if the wheels in sight that are against it are within the limit.
 part proofs/panels
 
 import ./distance
-import ./wheels { Day, Orrery, Wheel, calendar_days, needed_wheels, nudge_limit, wheel_count }
+import ./wheels { Day, Sight, Wheel, calendar_days, needed_wheels, wheel_count }
 
 // A wheel is a culprit if its offset isn't 0. The offsets are in the order of `Wheel`.
 pub data Reading { day: Day, offsets: [Int; wheel_count] }
 
-// Returns none if no day fits.
-pub fn read(orrery: Orrery) -> Reading? uses nothing {
+// Returns none if no day fits, as none does with too few wheels in sight.
+pub fn read(sight: Sight) -> Reading? uses nothing {
   claim every day: Day {
-    if orrery.wheels_against(day) <= nudge_limit { result is some(reading) and reading.day == day }
+    if sight.fits(day) { result is some(reading) and reading.day == day }
   }
 
-  claim if result is some(reading) { orrery.wheels_against(reading.day) <= nudge_limit }
+  claim if result is some(reading) { sight.fits(reading.day) }
   claim if result is some(reading) {
     every wheel: Wheel {
-      reading.offsets[Int(wheel)] == orrery.offset(wheel, reading.day)
+      reading.offsets[Int(wheel)] == sight.offset(wheel, reading.day)
     }
   }
 
   claim never panics
   claim terminates
-  claim Orrery.wheels_against.calls.size <= 10  // It puts at most ten days to the vote.
+  claim Sight.wheels_against.calls.size <= 10  // It puts at most ten days to the vote.
 
-  day = try find_day(orrery)
+  day = try find_day(sight)
   var offsets = [0; wheel_count]
-  for at, wheel in Wheel.all { offsets[at] = orrery.offset(wheel, day) }
+  for at, wheel in Wheel.all { offsets[at] = sight.offset(wheel, day) }
   Reading { day, offsets }
 }
 
@@ -43,12 +43,21 @@ pub type Panel {
   period: u32,
 }
 
-pub const panels: List<Panel> = panels_of_two_pairs()
+// The build works out the panels for each set of covered wheels, so that a reading needn't. A set
+// is a number with a bit for each wheel.
+const panels_by_cover = List.filled_by(1 << wheel_count, covered => panels_of_two_pairs(covered))
 
-fn panels_of_two_pairs() -> List<Panel> {
+pub fn panels(sight: Sight) -> [Panel] {
+  var covered = 0
+  for at, wheel in Wheel.all { covered += Int(sight.is_covered(wheel)) << at }
+  panels_by_cover[covered]
+}
+
+// An odd last wheel is in no panel.
+fn panels_of_two_pairs(covered: Int) -> List<Panel> {
   var found = List<Panel>()
-  wheels = Wheel.all
-  for second in 2..wheel_count by 2 {
+  wheels = Wheel.all.filter(wheel => (covered >> Int(wheel)) & 1 == 0)
+  for second in 2..wheels.size - 1 by 2 {
     for first in 0..second by 2 {
       found.push(Panel([wheels[first], wheels[first + 1], wheels[second], wheels[second + 1]]))
     }
@@ -74,40 +83,41 @@ fn weight(wheel: Wheel, period: Int) -> u32 {
   panic("two wheels' tooth counts share a factor")
 }
 
-// All four of the panel's wheels are where this day would put them.
-pub spec fn Panel.supports(self, orrery: Orrery, day: Day) -> Bool {
-  every wheel in @wheels { orrery.position(wheel) == day % wheel.teeth }
+// All four of the panel's wheels are in sight, and where this day would put them.
+pub spec fn Panel.supports(self, sight: Sight, day: Day) -> Bool {
+  every wheel in @wheels { sight.position(wheel) == day % wheel.teeth }
 }
 
 // Returns the day that puts the panel's wheels where they are, unless it's beyond the calendar.
-pub fn Panel.proposal(self, orrery: Orrery) -> Day? {
-  proved require panels.has(self)
-  claim every day: Day { (result == day) == @supports(orrery, day) }
+pub fn Panel.proposal(self, sight: Sight) -> Day? {
+  proved require panels(sight).has(self)
+  claim every day: Day { (result == day) == @supports(sight, day) }
 
   claim never panics
 
   // The weights are right, so the sum's remainder is the one day that these four wheels show.
-  proof panel_is_sound(self)
-  proof supported_day_is_the_remainder(self, orrery)
-  proof remainder_fits_each_wheel(self, orrery)
+  proof panel_is_sound(self, sight)
+  proof supported_day_is_the_remainder(self, sight)
+  proof remainder_fits_each_wheel(self, sight)
   var sum: u32 = 0
-  for at, wheel in @wheels { sum += @weights[at] * u32(orrery.position(wheel)) }
+  for at, wheel in @wheels { sum += @weights[at] * u32(try sight.position(wheel)) }
   Day.of(sum % @period)
 }
 
-// Returns the day that at most three wheels are against, or none if there's no such day.
-fn find_day(orrery: Orrery) -> Day? {
-  claim if result is some(day) { orrery.wheels_against(day) <= nudge_limit }
+// Returns the day that fits within the limit, or none if there's no such day.
+fn find_day(sight: Sight) -> Day? {
+  claim if result is some(day) { sight.fits(day) }
   claim every day: Day {
-    if orrery.wheels_against(day) <= nudge_limit { result == day }
+    if sight.fits(day) { result == day }
   }
 
   claim never allocates
 
-  proof some_panel_is_untouched(orrery)
-  for panel in panels {
-    if panel.proposal(orrery) is some(day) and orrery.wheels_against(day) <= nudge_limit {
-      proof distance.no_other_day_fits(orrery, day)
+  proof some_panel_is_untouched(sight)
+  limit = sight.nudge_limit()
+  for panel in panels(sight) {
+    if panel.proposal(sight) is some(day) and sight.wheels_against(day) <= limit {
+      proof distance.no_other_day_fits(sight, day)
       return day
     }
   }

@@ -1,13 +1,18 @@
 import random
-import ./wheels { calendar_days }
+import ./helpers { with_covers }
+import ./wheels { Orrery, calendar_days }
 
 // The plain version, written from the spec's words with its own numbers. It shares no code with the
 // reader: it tries every four wheels, and sieves for their day without any weights.
 const plain_teeth = [41, 43, 45, 47, 49, 52, 53, 59, 61, 67]
 
-fn plain_find_day(positions: [u8]) -> Int? {
+fn plain_find_day(orrery: Orrery) -> Int? {
+  positions = orrery.positions
   for chosen in 0..1 << 10 {
     if chosen.count_ones() != 4 { continue }
+    if Wheel.all.any(wheel => (chosen >> Int(wheel)) & 1 == 1 and orrery.is_covered(wheel)) {
+      continue
+    }
 
     var day = 0, step = 1
     for at, teeth in plain_teeth {
@@ -16,16 +21,25 @@ fn plain_find_day(positions: [u8]) -> Int? {
       step *= teeth
     }
 
-    var support = 0
-    for at, teeth in plain_teeth { support += Int(day % teeth == positions[at]) }
-    if day <= 3_652_058 and support >= 7 { return day }
+    var spares_spent = 0
+    for at, teeth in plain_teeth {
+      spares_spent += if orrery.covered[at] {
+        1
+      } else if day % teeth != positions[at] {
+        2
+      } else {
+        0
+      }
+    }
+
+    if day <= 3_652_058 and spares_spent <= 6 { return day }
   }
 
   none
 }
 
 fn expect_plain_answer(orrery: Orrery) {
-  expect find_day(orrery).map(day => Int(day)) == plain_find_day(orrery.positions)
+  expect find_day(orrery.sight()).map(day => Int(day)) == plain_find_day(orrery)
 }
 
 // Moves each wheel whose bit is set to where the number would put it.
@@ -36,18 +50,19 @@ fn drag_toward(edit orrery: Orrery, number: Int, chosen: Int) {
 }
 
 test "there are only ten panels, and one of them avoids any three wheels" {
-  expect panels.size == 10
+  all_panels = panels(Orrery.cranked_to(0).sight())
+  expect all_panels.size == 10
   for a in Wheel.all {
     for b in Wheel.all {
       for c in Wheel.all {
-        expect panels.any(panel => panel.wheels.all(wheel => not [a, b, c].has(wheel)))
+        expect all_panels.any(panel => panel.wheels.all(wheel => not [a, b, c].has(wheel)))
       }
     }
   }
 }
 
 test "each weight counts on its own wheel alone, and their sum can't overflow" {
-  for panel in panels {
+  for panel in panels_by_cover.flat_map(listed => copy listed) {
     var period = 1, largest_sum = 0
     for at, wheel in panel.wheels {
       period *= wheel.teeth
@@ -62,7 +77,7 @@ test "each weight counts on its own wheel alone, and their sum can't overflow" {
 }
 
 test "an untouched orrery reads back its day" (day: Day) {
-  expect read(Orrery.cranked_to(day)) == Reading { day, offsets: [0; 10] }
+  expect read(Orrery.cranked_to(day).sight()) == Reading { day, offsets: [0; 10] }
 }
 
 test "the reading is exact whichever three wheels or fewer are nudged" (day: Day, seed: Int) {
@@ -79,32 +94,58 @@ test "the reading is exact whichever three wheels or fewer are nudged" (day: Day
       orrery.nudge(wheel, offsets[at])
     }
 
-    expect read(orrery) == Reading { day, offsets }
+    expect read(orrery.sight()) == Reading { day, offsets }
+  }
+}
+
+test "whichever wheels are covered, it reads nudges up to the limit, and not one more" {
+  var rng = random.new(1)
+  for covered in 0..1 << wheel_count {
+    var truth = Reading { day: rng.below(calendar_days), offsets: [0; 10] }
+    var orrery = with_covers(Orrery.cranked_to(truth.day), covered), order = Wheel.all
+    var spares_spent = covered.count_ones()
+    rng.shuffle(edit order)
+    for wheel in order {
+      expect (read(orrery.sight()) == truth) == (spares_spent <= 6)
+
+      teeth = 1 + rng.below(20)
+      orrery.nudge(wheel, teeth)
+      if not orrery.is_covered(wheel) {
+        truth.offsets[Int(wheel)] = teeth
+        spares_spent += 2
+      }
+    }
   }
 }
 
 test "agrees with the plain version on any positions" (orrery: Orrery) {
   expect_plain_answer(orrery)
+  expect_plain_answer(with_covers(orrery, 0))
 }
 
 // Random positions seldom come near any day, so this splits the wheels between two days.
 test "agrees with the plain version when two days compete" (day: Day, rival: Day, seed: Int) {
   var orrery = Orrery.cranked_to(day), rng = random.new(seed)
   drag_toward(edit orrery, rival, rng.below(1 << wheel_count))
-  expect_plain_answer(orrery)
+  var order = Wheel.all
+  rng.shuffle(edit order)
+  for wheel in order {
+    expect_plain_answer(orrery)
+    orrery.set_covered([wheel], true)
+  }
 }
 
 test "a number just outside the calendar isn't a day, though every wheel supports it" {
   var orrery = Orrery.cranked_to(0)
   drag_toward(edit orrery, each(-1, calendar_days), 0b11111_11111)
-  expect find_day(orrery) is none
+  expect find_day(orrery.sight()) is none
 }
 
 test "between the two closest days, the fourth nudge tips the answer" {
   rival = 41 * 43 * 45  // The first three wheels can't tell this from day 0.
   var orrery = Orrery.cranked_to(0)
   drag_toward(edit orrery, rival, 0b11100_00000)
-  expect find_day(orrery) == 0
+  expect find_day(orrery.sight()) == 0
   drag_toward(edit orrery, rival, 0b00010_00000)
-  expect find_day(orrery) == rival
+  expect find_day(orrery.sight()) == rival
 }

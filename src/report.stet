@@ -4,7 +4,7 @@ import ./calendar
 import ./reader { Reading }
 import ./trials { Score }
 import ./vote
-import ./wheels { Orrery, Sight, Wheel, nudge_limit, wheel_count }
+import ./wheels { Sight, Wheel, nudge_limit, wheel_count }
 
 pub fn position(sight: Sight, wheel: Wheel) -> Text {
   if sight.position(wheel) is some(tooth) { "{tooth}" } else { "x" }
@@ -18,7 +18,8 @@ pub fn verdict(found: Reading?) -> Text {
     none => result.starts_with("No date fits")
   }
 
-  reading = found else return "No date fits: more than {nudge_limit} wheels must have been nudged."
+  reading =
+    found else return "No date fits: more than {nudge_limit(0)} wheels must have been nudged."
 
   support = reading.offsets.count(offset => offset == 0)
   var text = "The date is {calendar.date_of(reading.day)} (day {reading.day}). "
@@ -39,9 +40,9 @@ fn movement(offset: Int) -> Text {
 }
 
 // Shows the vote.
-pub fn working(orrery: Orrery) -> Text {
+pub fn working(sight: Sight) -> Text {
   var rows: List<List<Text>> = [["these four wheels", "point to", "wheels that agree"]]
-  for row in vote.count(orrery) {
+  for row in vote.count(sight) {
     names = row.wheels.map(wheel => wheel.title).join(" ")
     rows.push(match row.tally {
       some(tally) => [names, "{calendar.date_of(tally.day)}", bar(tally.votes)]
@@ -49,7 +50,7 @@ pub fn working(orrery: Orrery) -> Text {
     })
   }
 
-  unicode.format_table(rows, []) + "A date needs {vote.votes_to_win} wheels to win."
+  unicode.format_table(rows, []) + "A date needs {vote.votes_to_win(sight)} wheels to win."
 }
 
 fn bar(votes: Int) -> Text { "{"#".repeat(votes).pad_end(wheel_count, '.')} {votes}" }

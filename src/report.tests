@@ -1,7 +1,8 @@
 // These read the printed words back, since the proofs stop at the values that they're made from.
 import random
+import ./helpers { with_covers }
 import ./reader
-import ./wheels { Day }
+import ./wheels { Day, Orrery }
 
 // Sieves for the first day, in the calendar or after it, that puts these wheels where they are.
 fn first_day_shown(orrery: Orrery, titles: [Str]) -> Int {
@@ -18,7 +19,7 @@ fn first_day_shown(orrery: Orrery, titles: [Str]) -> Int {
 // Checks each printed row against the wheels, and the rows with 7 votes against the verdict.
 // Returns whether a date won.
 fn check_table(orrery: Orrery) -> Bool {
-  table_text = working(orrery)
+  table_text = working(orrery.sight())
   lines = table_text.lines()
   expect lines.size == 12 and lines[11] == "A date needs 7 wheels to win."
 
@@ -39,7 +40,7 @@ fn check_table(orrery: Orrery) -> Bool {
     if votes >= 7 { winners.push("The date is {cells[4]} ") }
   }
 
-  said = verdict(reader.read(orrery))
+  said = verdict(reader.read(orrery.sight()))
   expect winners.is_empty() == said.starts_with("No date fits")
   for winner in winners { expect said.starts_with(winner) }
   not winners.is_empty()
@@ -56,7 +57,9 @@ test "the table's winner is the verdict's date, however many wheels move" (day: 
   }
 }
 
-test "the table and the verdict agree on any positions" (orrery: Orrery) { _ = check_table(orrery) }
+test "the table and the verdict agree on any positions" (orrery: Orrery) {
+  _ = check_table(with_covers(orrery, 0))
+}
 
 test "the table and the verdict agree on each split between the two closest days" {
   for chosen in 0..1 << 7 {

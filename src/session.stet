@@ -32,7 +32,7 @@ pub fn Session.obey(edit self, order: Order) -> Text? {
   claim match order {
     :crank(day) => @day == day and @orrery == Orrery.cranked_to(day)
     :nudge(nudges) => @day == old @day and @orrery == (old @orrery).after(nudges)
-    :repair => match reader.read(old @orrery) {
+    :repair => match reader.read((old @orrery).sight()) {
       some(reading) => @day == reading.day and @orrery == Orrery.cranked_to(reading.day)
       none => self == old self
     }
@@ -40,8 +40,8 @@ pub fn Session.obey(edit self, order: Order) -> Text? {
   }
 
   // Within the limit, a repair never costs the player their date, and leaves no wheel wrong.
-  claim if order is :repair and (old @orrery).wheels_against(old @day) <= 3 {
-    @day == old @day and @orrery.wheels_against(@day) == 0
+  claim if order is :repair and (old @orrery).sight().wheels_against(old @day) <= 3 {
+    @day == old @day and @orrery.sight().wheels_against(@day) == 0
   }
 
   // A repair replies with the picture or "No date fits", and adds a line if the date changed.
@@ -50,7 +50,8 @@ pub fn Session.obey(edit self, order: Order) -> Text? {
       and if @day != old @day {
         reply == "{@view()}\nYou fooled it! The date was really {calendar.date_of(old @day)}."
       } else {
-        reply == if reader.read(old @orrery) is none { report.verdict(none) } else { @view() }
+        reply
+          == if reader.read((old @orrery).sight()) is none { report.verdict(none) } else { @view() }
       }
   }
 
@@ -67,7 +68,7 @@ pub fn Session.obey(edit self, order: Order) -> Text? {
       @view()
     }
     :read => @hand_back()
-    :explain => report.working(@orrery)
+    :explain => report.working(@orrery.sight())
     :repair => @repair()
     :show => @view()
     :help => help
@@ -77,7 +78,7 @@ pub fn Session.obey(edit self, order: Order) -> Text? {
 
 pub fn Session.view(self) -> Text {
   sky = picture.draw(@orrery, @day, @has_color)
-  nudged = @orrery.wheels_against(@day).with_noun("wheel")
+  nudged = @orrery.sight().wheels_against(@day).with_noun("wheel")
   "{sky}\nCranked to {calendar.date_of(@day)}, with {nudged} nudged."
 }
 
@@ -88,7 +89,7 @@ fn Session.crank(edit self, day: Day) -> Text {
 }
 
 fn Session.hand_back(self) -> Text {
-  found = reader.read(@orrery)
+  found = reader.read(@orrery.sight())
   "{report.verdict(found)}\n{@judgment(found)}"
 }
 
@@ -96,7 +97,7 @@ fn Session.judgment(self, found: Reading?) -> Text {
   match found {
     none => "It's stumped, but it isn't fooled."
     some(reading) if reading.day != @day => fooled_line(@day)
-    some(_) => "It's right. It takes {nudge_limit + 1} wheels to fool it, if you can find how."
+    some(_) => "It's right. It takes {nudge_limit(0) + 1} wheels to fool it, if you can find how."
   }
 }
 
@@ -106,7 +107,7 @@ fn fooled_line(true_day: Day) -> Text {
 
 // A fooled orrery repairs itself to the wrong day, which is its day from then on.
 fn Session.repair(edit self) -> Text {
-  found = reader.read(@orrery)
+  found = reader.read(@orrery.sight())
   reading = found else return report.verdict(found)
   true_day = @day
   view = @crank(reading.day)

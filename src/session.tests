@@ -32,7 +32,8 @@ test "the game says whether the reader was right, stumped or fooled" {
   var session = Session()
   _ = session.enter("crank 2027-01-06")
   _ = session.enter("nudge {nudges}")
-  expect session.enter("read") == "{report.verdict(reader.read(session.orrery))}\n{judgment}"
+  expect session.enter("read")
+    == "{report.verdict(reader.read(session.orrery.sight()))}\n{judgment}"
 }
 
 test "explain and show describe the wheels as they are, after the nudges" {

@@ -11,7 +11,7 @@ pub data Score { nudged: NudgeCount, exact: Int = 0, no_date: Int = 0, fooled: I
 pub fn Score.total(self) -> Int { @exact + @no_date + @fooled }
 
 // Only a bug could make this true.
-pub fn Score.breaks_guarantee(self) -> Bool { @nudged <= nudge_limit and @exact != @total() }
+pub fn Score.breaks_guarantee(self) -> Bool { @nudged <= nudge_limit(0) and @exact != @total() }
 
 // Shares the trials as evenly as possible among these numbers of nudged wheels.
 pub fn run(count: Int, nudge_counts: [NudgeCount], seed: Int) -> List<Score> {
@@ -24,7 +24,8 @@ pub fn run(count: Int, nudge_counts: [NudgeCount], seed: Int) -> List<Score> {
     last tampered(_, nudged) returned (orrery, done)
       and nudged == score.nudged
       and done == truth
-      and last reader.read(orrery) returned found
+      and last reader.read(seen) returned found
+      and seen == orrery.sight()
   }
 
   // The table counts those trials and no others, and nothing else changes a row.
@@ -46,7 +47,7 @@ pub fn run(count: Int, nudge_counts: [NudgeCount], seed: Int) -> List<Score> {
       invariant is_as_recorded(score)
 
       (orrery, truth) = tampered(edit rng, nudged)
-      score.record(reader.read(orrery), truth)
+      score.record(reader.read(orrery.sight()), truth)
     }
 
     scores.push(score)

@@ -1,8 +1,8 @@
 // The whole vote, which `explain` shows. The reader itself stops at the first day that wins.
 import ./reader { Panel }
-import ./wheels { Day, Orrery, Wheel, needed_wheels, nudge_limit, wheel_count }
+import ./wheels { Day, Sight, Wheel, needed_wheels }
 
-pub const votes_to_win = wheel_count - nudge_limit
+pub fn votes_to_win(sight: Sight) -> Int { sight.wheels_in_sight() - sight.nudge_limit() }
 
 // A day, and the number of wheels that agree with it.
 pub data Tally { day: Day, votes: Int }
@@ -10,21 +10,21 @@ pub data Tally { day: Day, votes: Int }
 // There's no tally if the panel points beyond the calendar.
 pub data Row { wheels: [Wheel; needed_wheels], tally: Tally? }
 
-spec fn Row.elects(self, day: Day) -> Bool {
-  @tally is some(tally) and tally.day == day and tally.votes >= votes_to_win
+spec fn Row.elects(self, sight: Sight, day: Day) -> Bool {
+  @tally is some(tally) and tally.day == day and tally.votes >= votes_to_win(sight)
 }
 
 // Returns a row for each panel.
-pub fn count(orrery: Orrery) -> List<Row> {
+pub fn count(sight: Sight) -> List<Row> {
   // A day wins in some row exactly if it's the day that the reader names.
   claim every day: Day {
-    result.any(row => row.elects(day))
-      == (reader.read(orrery) is some(reading) and reading.day == day)
+    result.any(row => row.elects(sight, day))
+      == (reader.read(sight) is some(reading) and reading.day == day)
   }
 
   claim every row in result {
     if row.tally is some(tally) {
-      tally.votes == Wheel.all.count(wheel => orrery.position(wheel) == tally.day % wheel.teeth)
+      tally.votes == Wheel.all.count(wheel => sight.position(wheel) == tally.day % wheel.teeth)
     }
   }
 
@@ -32,34 +32,34 @@ pub fn count(orrery: Orrery) -> List<Row> {
   claim every row in result {
     every day: Day {
       (row.tally is some(tally) and tally.day == day)
-        == every wheel in row.wheels { orrery.position(wheel) == day % wheel.teeth }
+        == every wheel in row.wheels { sight.position(wheel) == day % wheel.teeth }
     }
   }
 
-  proof reader.some_panel_is_untouched(orrery)
-  proof every_wheel_votes(orrery)
-  reader.panels.map(panel => row_of(panel, orrery))
+  proof reader.some_panel_is_untouched(sight)
+  proof every_wheel_votes(sight)
+  reader.panels(sight).map(panel => row_of(panel, sight))
 }
 
-fn row_of(panel: Panel, orrery: Orrery) -> Row {
-  proved require reader.panels.has(panel)
+fn row_of(panel: Panel, sight: Sight) -> Row {
+  proved require reader.panels(sight).has(panel)
   claim result.wheels == panel.wheels
   claim every day: Day {
-    (result.tally is some(tally) and tally.day == day) == panel.supports(orrery, day)
+    (result.tally is some(tally) and tally.day == day) == panel.supports(sight, day)
   }
 
   claim if result.tally is some(tally) {
-    tally.votes == wheel_count - orrery.wheels_against(tally.day)
+    tally.votes == sight.wheels_in_sight() - sight.wheels_against(tally.day)
   }
 
-  tally = panel.proposal(orrery)
-    .map(day => Tally { day, votes: wheel_count - orrery.wheels_against(day) })
+  tally = panel.proposal(sight)
+    .map(day => Tally { day, votes: sight.wheels_in_sight() - sight.wheels_against(day) })
   Row { wheels: panel.wheels, tally }
 }
 
-proof fn every_wheel_votes(orrery: Orrery) {
+proof fn every_wheel_votes(sight: Sight) {
   claim every day: Day {
-    Wheel.all.count(wheel => orrery.position(wheel) == day % wheel.teeth)
-      == wheel_count - orrery.wheels_against(day)
+    Wheel.all.count(wheel => sight.position(wheel) == day % wheel.teeth)
+      == sight.wheels_in_sight() - sight.wheels_against(day)
   }
 }

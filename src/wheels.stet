@@ -21,8 +21,11 @@ pub const wheel_count = 10
 pub const needed_wheels = 4
 pub const spare_wheels = wheel_count - needed_wheels
 
-// The most nudged wheels that can always be put right.
-pub const nudge_limit = spare_wheels / 2
+pub type WheelCount = Int where 0 <= it <= wheel_count
+
+// The most nudged wheels in sight that can always be put right. A covered wheel costs one spare,
+// and a nudge costs two. It's negative if too few wheels are in sight, so that no day is within it.
+pub fn nudge_limit(covered: WheelCount) -> Int { (spare_wheels - covered).floor_div(2) }
 
 // The days from 0001-01-01, which is day 0, to 9999-12-31.
 pub const calendar_days = 3_652_059
@@ -67,26 +70,6 @@ pub fn Orrery.showing(shown: [Int; wheel_count]) -> Orrery {
 pub fn Orrery.position(self, wheel: Wheel) -> Int { @positions[Int(wheel)] }
 
 pub fn Orrery.is_covered(self, wheel: Wheel) -> Bool { @covered[Int(wheel)] }
-
-// Counts the wheels that aren't where this day would put them.
-pub fn Orrery.wheels_against(self, day: Day) -> Int {
-  claim result == Wheel.all.count(wheel => @position(wheel) != day % wheel.teeth)
-
-  var count = 0
-  for wheel in Wheel.all { count += Int(@position(wheel) != day % wheel.teeth) }
-  count
-}
-
-// How many teeth the wheel is ahead of where this day would put it, or behind if that's negative.
-// It goes the shorter way round, and forward on a tie.
-pub fn Orrery.offset(self, wheel: Wheel, day: Day) -> Int {
-  claim (day + result).floor_mod(wheel.teeth) == @position(wheel)
-  claim -wheel.teeth < 2 * result <= wheel.teeth
-  claim (result == 0) == (@position(wheel) == day % wheel.teeth)
-
-  ahead = (@position(wheel) - day).floor_mod(wheel.teeth)
-  if 2 * ahead > wheel.teeth { ahead - wheel.teeth } else { ahead }
-}
 
 // Turns one wheel by itself. A negative number of teeth turns it back.
 pub fn Orrery.nudge(edit self, wheel: Wheel, teeth: Int) {
@@ -162,3 +145,38 @@ pub fn Orrery.sight(self) -> Sight {
 }
 
 pub fn Sight.position(self, wheel: Wheel) -> Int? { Int(try @positions[Int(wheel)]) }
+
+pub fn Sight.is_covered(self, wheel: Wheel) -> Bool { @positions[Int(wheel)] is none }
+
+pub fn Sight.covered_count(self) -> WheelCount { Wheel.all.count(wheel => @is_covered(wheel)) }
+
+pub fn Sight.wheels_in_sight(self) -> WheelCount { wheel_count - @covered_count() }
+
+pub fn Sight.nudge_limit(self) -> Int { nudge_limit(@covered_count()) }
+
+// The wheel is in sight, and isn't where this day would put it.
+pub fn Sight.is_against(self, wheel: Wheel, day: Day) -> Bool {
+  @position(wheel) is some(tooth) and tooth != day % wheel.teeth
+}
+
+pub fn Sight.wheels_against(self, day: Day) -> Int {
+  claim result == Wheel.all.count(wheel => @is_against(wheel, day))
+
+  var count = 0
+  for wheel in Wheel.all { count += Int(@is_against(wheel, day)) }
+  count
+}
+
+pub spec fn Sight.fits(self, day: Day) -> Bool { @wheels_against(day) <= @nudge_limit() }
+
+// How many teeth the wheel is ahead of where this day would put it, or behind if that's negative.
+// It goes the shorter way round, and forward on a tie. It's 0 for a covered wheel.
+pub fn Sight.offset(self, wheel: Wheel, day: Day) -> Int {
+  claim if @position(wheel) is some(tooth) { (day + result).floor_mod(wheel.teeth) == tooth }
+  claim -wheel.teeth < 2 * result <= wheel.teeth
+  claim (result != 0) == @is_against(wheel, day)
+
+  tooth = @position(wheel) else return 0
+  ahead = (tooth - day).floor_mod(wheel.teeth)
+  if 2 * ahead > wheel.teeth { ahead - wheel.teeth } else { ahead }
+}

@@ -31,7 +31,7 @@ test "an offset goes the shorter way round, and forward on a tie" {
   (teeth, expected) = each((25, 25), (26, 26), (-26, 26), (27, -25), (52, 0), (-53, -1))
   var orrery = Orrery.cranked_to(1000)
   orrery.nudge(:jupiter, teeth)
-  expect orrery.offset(:jupiter, 1000) == expected
+  expect orrery.sight().offset(:jupiter, 1000) == expected
 }
 
 test "nudges of one wheel add up, even past the largest Int" {

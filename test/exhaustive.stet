@@ -6,12 +6,12 @@ import /src/wheels { Day, Orrery, Wheel, calendar_days, wheel_count }
 fn check_every_day() {
   for day in 0..calendar_days {
     orrery = Orrery.cranked_to(day)
-    if reader.read(orrery) != (Reading { day, offsets: [0; wheel_count] }) {
+    if reader.read(orrery.sight()) != (Reading { day, offsets: [0; wheel_count] }) {
       panic("day {day} doesn't read back")
     }
 
-    for panel in reader.panels {
-      if panel.proposal(orrery) != day { panic("{panel.wheels} is wrong on day {day}") }
+    for panel in reader.panels(orrery.sight()) {
+      if panel.proposal(orrery.sight()) != day { panic("{panel.wheels} is wrong on day {day}") }
     }
   }
 }
@@ -19,7 +19,7 @@ fn check_every_day() {
 // Checks this orrery, and each way to nudge up to `more` of the wheels from `first_wheel` on.
 // Returns the number of orreries that it checked.
 fn check_nudges(orrery: Orrery, expected: Reading, first_wheel: Int, more: Int) -> Int {
-  if reader.read(orrery) != expected {
+  if reader.read(orrery.sight()) != expected {
     panic("day {expected.day} with {expected.offsets} is misread")
   }
 

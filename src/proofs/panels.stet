@@ -1,19 +1,19 @@
-// Why the ten panels are enough: one of them is untouched, and an untouched panel is right.
+// Why the panels are enough: one of them is untouched, and an untouched panel is right.
 part of reader
 
-pub proof fn some_panel_is_untouched(orrery: Orrery) {
+pub proof fn some_panel_is_untouched(sight: Sight) {
   claim every day: Day {
-    if orrery.wheels_against(day) <= nudge_limit {
-      any panel in panels { panel.supports(orrery, day) }
+    if sight.fits(day) {
+      any panel in panels(sight) { panel.supports(sight, day) }
     }
   }
 }
 
-spec fn Panel.weighted_sum(self, orrery: Orrery) -> Int {
-  @weights[0] * orrery.position(@wheels[0])
-    + @weights[1] * orrery.position(@wheels[1])
-    + @weights[2] * orrery.position(@wheels[2])
-    + @weights[3] * orrery.position(@wheels[3])
+spec fn Panel.weighted_sum(self, sight: Sight) -> Int {
+  @weights[0] * (sight.position(@wheels[0]) else 0)
+    + @weights[1] * (sight.position(@wheels[1]) else 0)
+    + @weights[2] * (sight.position(@wheels[2]) else 0)
+    + @weights[3] * (sight.position(@wheels[3]) else 0)
 }
 
 // What a whole turn of one of the panel's wheels would add to the weighted sum.
@@ -31,23 +31,23 @@ spec fn Panel.is_sound(self) -> Bool {
 }
 
 // This is about the numbers that the build worked out, so `Panel.new` needs no proof of its own.
-proof fn panel_is_sound(panel: Panel) {
-  require panels.has(panel)
+proof fn panel_is_sound(panel: Panel, sight: Sight) {
+  require panels(sight).has(panel)
   claim panel.is_sound()
 }
 
-proof fn supported_day_is_the_remainder(panel: Panel, orrery: Orrery) {
+proof fn supported_day_is_the_remainder(panel: Panel, sight: Sight) {
   require panel.is_sound()
   claim every day: Day {
-    if panel.supports(orrery, day) { panel.weighted_sum(orrery) % panel.period == day }
+    if panel.supports(sight, day) { panel.weighted_sum(sight) % panel.period == day }
   } by {
-    chinese_remainder(panel, orrery, day)
+    chinese_remainder(panel, sight, day)
   }
 }
 
-proof fn chinese_remainder(panel: Panel, orrery: Orrery, day: Day) {
-  require panel.is_sound(), panel.supports(orrery, day)
-  claim panel.weighted_sum(orrery) % panel.period == day
+proof fn chinese_remainder(panel: Panel, sight: Sight, day: Day) {
+  require panel.is_sound(), panel.supports(sight, day)
+  claim panel.weighted_sum(sight) % panel.period == day
 
   // The sum is the day times the total weight, less each wheel's whole turns.
   (weights, wheels, period) = (panel.weights, panel.wheels, panel.period)
@@ -64,7 +64,7 @@ proof fn chinese_remainder(panel: Panel, orrery: Orrery, day: Day) {
     - periods_dropped(weights[3], wheels[3].teeth, period, day)
 
   // So the day is the remainder.
-  division_is_unique(panel.weighted_sum(orrery), period, periods, day)
+  division_is_unique(panel.weighted_sum(sight), period, periods, day)
 }
 
 // How many periods the weighted sum has lost by this day, through one wheel's whole turns.
@@ -79,24 +79,25 @@ proof fn turns_are_whole_periods(weight: Int, teeth: Int, period: Int, day: Int)
 }
 
 // The other direction: the number that a panel works out really puts its wheels where they are.
-proof fn remainder_fits_each_wheel(panel: Panel, orrery: Orrery) {
-  require panels.has(panel)
+proof fn remainder_fits_each_wheel(panel: Panel, sight: Sight) {
+  require panels(sight).has(panel)
   claim every wheel in panel.wheels {
-    panel.weighted_sum(orrery) % panel.period % wheel.teeth == orrery.position(wheel)
+    panel.weighted_sum(sight) % panel.period % wheel.teeth == sight.position(wheel)
   }
 
-  if panels.find(panel) is some(at) {
+  if panels(sight).find(panel) is some(at) {
     prove every place in 0..needed_wheels {
-      panel.weighted_sum(orrery) % panel.period % panel.wheels[place].teeth
-        == orrery.position(panel.wheels[place])
+      panel.weighted_sum(sight) % panel.period % panel.wheels[place].teeth
+        == sight.position(panel.wheels[place])
     } by {
-      fits_one_wheel(at, place, orrery)
+      fits_one_wheel(at, place, sight)
     }
   }
 }
 
-proof fn fits_one_wheel(at: Int, place: Int, orrery: Orrery) {
-  require 0 <= at < 10, 0 <= place < needed_wheels
-  claim panels[at].weighted_sum(orrery) % panels[at].period % panels[at].wheels[place].teeth
-    == orrery.position(panels[at].wheels[place])
+proof fn fits_one_wheel(at: Int, place: Int, sight: Sight) {
+  require 0 <= at < panels(sight).size, 0 <= place < needed_wheels
+  claim panels(sight)[at].weighted_sum(sight) % panels(sight)[at].period
+      % panels(sight)[at].wheels[place].teeth
+    == sight.position(panels(sight)[at].wheels[place])
 }
