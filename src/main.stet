@@ -15,8 +15,9 @@ type Command =
   | play  // crank it, nudge it and hand it back, a line at a time
   // print the positions for a date, after nudges like mars+3 and covers like venus=x
   | crank(date: Text, changes: List<Text>)
-  | read(positions: List<Int>, Read)  // find the date and the nudged wheels, from ten positions
-  | trials(Trials)                    // tamper at random many times, and score the readings
+  // find the date and the nudged wheels, from ten positions, with x for a covered wheel
+  | read(positions: List<Text>, Read)
+  | trials(Trials)  // tamper at random many times, and score the readings
 
 data Read {
   explain: Bool,  // show each reconstruction, and the wheels' vote on it
@@ -75,17 +76,17 @@ fn crank(date: Str, changes: [Text]) -> u8 {
   0
 }
 
-fn read(positions: [Int], options: Read) -> u8 {
-  // The exit code is 1 if no date fits, and 0 if one does.
-  claim if words.parse_positions(positions) returns orrery {
-    succeeds and result == if reader.read(orrery.sight()) is none { 1 } else { 0 }
+fn read(positions: [Int?], options: Read) -> u8 {
+  // The exit code is 1 if it reads no date, and 0 if it reads one.
+  claim if words.parse_positions(positions) returns sight {
+    succeeds and result == if reader.read(sight) is none { 1 } else { 0 }
   }
 
-  orrery = words.parse_positions(positions)
-  if options.explain { Console.print(report.working(orrery.sight())) }
+  sight = words.parse_positions(positions)
+  if options.explain { Console.print(report.working(sight)) }
 
-  reading = reader.read(orrery.sight())
-  Console.print(report.verdict(reading))
+  reading = reader.read(sight)
+  Console.print(report.verdict(sight, reading))
   if reading is none { no_date_exit_code } else { 0 }
 }
 
@@ -120,7 +121,7 @@ fn run(command: Command) -> u8 {
   match command {
     :play => play()
     :crank(date, changes) => crank(date, changes)
-    :read(positions, options) => read(positions, options)
+    :read(positions, options) => read(positions.map(word => words.parse_position(word)), options)
     :trials(options) => run_trials(options, trials.run)
   }
 }

@@ -63,13 +63,67 @@ test "read names the date and the culprits, or says that no date fits" with scen
   })
 }
 
+test "read says where each covered wheel belongs" with scenarios {
+  with_tool(() => {
+    one_of_each = """
+      The date is 1969-07-20 (day 718997). 8 of the 9 wheels in sight agree.
+        Venus is covered, and belongs at 37.
+        Mars was nudged 3 teeth forward.
+
+      """
+    expect run_command("read 21 {each("x", "X")} 32 41 20 45 52 23 51 20")
+      == CommandResult { stdout: one_of_each }
+
+    none_spare = """
+      The date is 9999-12-31 (day 3652058). All 4 wheels in sight agree.
+        Ceres is covered, and belongs at 39.
+        Jupiter is covered, and belongs at 46.
+        Saturn is covered, and belongs at 40.
+        Uranus is covered, and belongs at 17.
+        Neptune is covered, and belongs at 49.
+        Pluto is covered, and belongs at 22.
+      No wheel is spare, so a nudge could go unnoticed.
+
+      """
+    expect run_command("read 24 25 38 17 x x x x x x") == CommandResult { stdout: none_spare }
+  })
+}
+
+test "read names no date past the limit, or with too few wheels in sight" with scenarios {
+  with_tool(() => {
+    past_the_limit = [
+      ("21 x 32 41 19 45 52 23 51 21", "3 of the 9"),
+      ("x x x x x 45 52 23 51 21", "1 of the 5"),
+      ("25 26 39 18 x x x x x x", "1 of the 4"),  // the day after 9999-12-31
+    ]
+    for (positions, count) in past_the_limit {
+      stdout = "No date fits: at least {count} wheels in sight must have been nudged.\n"
+      expect run_command("read {positions}") == CommandResult { exit_code: 1, stdout }
+    }
+
+    for (positions, count) in [("x x x x x x x 23 51 20", 3), ("x x x x x x x x x x", 0)] {
+      stdout = "Too few wheels: it needs 4, and can see {count}.\n"
+      expect run_command("read {positions}") == CommandResult { exit_code: 1, stdout }
+    }
+  })
+}
+
 // A wheel that's listed more than once gets each of its nudges.
 type FewNudges = List<(Wheel, i8)> where it.size <= 3
 
-// What `read` should print, worked out from the nudges and not from the positions.
-fn expected_verdict(date: time.Date, day: Day, nudges: FewNudges) -> Text {
-  var culprits = List<Text>()
+type FewCovers = List<Wheel> where it.size <= 6
+
+// What `read` should print, worked out from the nudges and covers, and not from the positions.
+// Returns none if they cost more than the six spares.
+fn expected_verdict(date: time.Date, day: Day, nudges: FewNudges, covers: [Wheel]) -> Text? {
+  var lines = "", culprits = 0, covered = 0
   for wheel in Wheel.all {
+    if covers.has(wheel) {
+      covered += 1
+      lines.add("  {wheel.title} is covered, and belongs at {day % wheel.teeth}.\n")
+      continue
+    }
+
     var moved = 0
     for (nudged, teeth) in nudges {
       if nudged == wheel { moved += teeth }
@@ -81,14 +135,22 @@ fn expected_verdict(date: time.Date, day: Day, nudges: FewNudges) -> Text {
 
     distance = if moved.abs() == 1 { "1 tooth" } else { "{moved.abs()} teeth" }
     direction = if moved < 0 { "back" } else { "forward" }
-    culprits.push("  {wheel.title} was nudged {distance} {direction}.\n")
+    culprits += 1
+    lines.add("  {wheel.title} was nudged {distance} {direction}.\n")
   }
 
-  agreeing = if culprits.is_empty() { "All 10" } else { "{10 - culprits.size} of the 10" }
-  "The date is {date} (day {day}). {agreeing} wheels agree.\n{culprits.join("")}"
+  if 2 * culprits + covered > 6 { return none }
+  if covered == 6 {
+    lines.add("No wheel is spare, so a nudge could go unnoticed.\n")
+  }
+
+  agreeing = if culprits == 0 { "All" } else { "{10 - covered - culprits} of the" }
+  voters = if covered == 0 { "10 wheels" } else { "{10 - covered} wheels in sight" }
+  "The date is {date} (day {day}). {agreeing} {voters} agree.\n{lines}"
 }
 
-test "read tells what crank was asked to do" (day: Day, nudges: FewNudges) with scenarios {
+test "read tells what crank was asked to do" (day: Day, nudges: FewNudges, covers: FewCovers)
+    with scenarios {
   date = time.Date.from_day_number(day - 719_162)
   var command = "crank {date}"
   for (wheel, teeth) in nudges {
@@ -96,9 +158,15 @@ test "read tells what crank was asked to do" (day: Day, nudges: FewNudges) with 
   }
 
   with_tool(() => {
-    positions = run_command(command).stdout
-    expect run_command("read {positions.trim()}")
-      == CommandResult { stdout: expected_verdict(date, day, nudges) }
+    for count in 0..=covers.size {
+      covering = covers[..count].map(wheel => " {wheel.name}=x").join("")
+      positions = run_command(command + covering).stdout
+      answer = run_command("read {positions.trim()}")
+      match expected_verdict(date, day, nudges, covers[..count]) {
+        some(stdout) => expect answer == CommandResult { stdout }
+        none => expect not answer.stdout.contains("{date}")
+      }
+    }
   })
 }
 
@@ -144,7 +212,13 @@ test "read refuses positions that the wheels can't show" with scenarios {
       == refusal("Mercury's position has to be from 0 to 40")
     expect run_command("read 0 0 0 0 0 0 0 0 0 -1")
       == refusal("Pluto's position has to be from 0 to 66")
-    expect run_command("read 0 0 0 0 0 0 0 0 0 x").exit_code == 2
+    expect run_command("read x x x x x x x x x 67")
+      == refusal("Pluto's position has to be from 0 to 66")
+    expect run_command("read x x x") == refusal("expected 10 positions, but got 3")
+    for word in ["y", "xx", "1.5", "99999999999999999999"] {
+      expect run_command("read 0 0 0 0 0 0 0 0 0 {word}")
+        == refusal("\"{word}\" isn't a position, such as 21, or x for a covered wheel")
+    }
   })
 }
 

@@ -4,7 +4,7 @@ import ./calendar
 import ./reader { Reading }
 import ./trials { Score }
 import ./vote
-import ./wheels { Sight, Wheel, nudge_limit, wheel_count }
+import ./wheels { Sight, Wheel, needed_wheels, wheel_count }
 
 pub fn position(sight: Sight, wheel: Wheel) -> Text {
   if sight.position(wheel) is some(tooth) { "{tooth}" } else { "x" }
@@ -12,27 +12,47 @@ pub fn position(sight: Sight, wheel: Wheel) -> Text {
 
 pub fn positions(sight: Sight) -> Text { Wheel.all.map(wheel => position(sight, wheel)).join(" ") }
 
-pub fn verdict(found: Reading?) -> Text {
+pub fn verdict(sight: Sight, found: Reading?) -> Text {
   claim match found {
     some(reading) => result.starts_with("The date is {calendar.date_of(reading.day)} ")
-    none => result.starts_with("No date fits")
+    none => result.starts_with(
+      if sight.wheels_in_sight() < 4 { "Too few wheels" } else { "No date fits" }
+    )
   }
 
-  reading =
-    found else return "No date fits: more than {nudge_limit(0)} wheels must have been nudged."
+  reading = found else return no_date(sight)
 
-  support = reading.offsets.count(offset => offset == 0)
+  culprits = reading.offsets.count(offset => offset != 0)
+  support = if culprits == 0 { "All" } else { "{sight.wheels_in_sight() - culprits} of the" }
   var text = "The date is {calendar.date_of(reading.day)} (day {reading.day}). "
-  if support == wheel_count { return text + "All {wheel_count} wheels agree." }
-
-  text.add("{support} of the {wheel_count} wheels agree.")
-  for at, offset in reading.offsets {
-    if offset != 0 {
-      text.add("\n  {Wheel.all[at].title} was nudged {movement(offset)}.")
+  text.add("{support} {voters(sight)} agree.")
+  for at, wheel in Wheel.all {
+    if sight.is_covered(wheel) {
+      text.add("\n  {wheel.title} is covered, and belongs at {reading.day % wheel.teeth}.")
+    } else if reading.offsets[at] != 0 {
+      text.add("\n  {wheel.title} was nudged {movement(reading.offsets[at])}.")
     }
   }
 
+  if sight.wheels_in_sight() == needed_wheels {
+    text.add("\nNo wheel is spare, so a nudge could go unnoticed.")
+  }
+
   text
+}
+
+fn no_date(sight: Sight) -> Text {
+  if sight.has_too_few_wheels() {
+    "Too few wheels: it needs {needed_wheels}, and can see {sight.wheels_in_sight()}."
+  } else if sight.covered_count() == 0 {
+    "No date fits: more than {sight.nudge_limit()} wheels must have been nudged."
+  } else {
+    "No date fits: at least {sight.nudge_limit() + 1} of the {voters(sight)} must have been nudged."
+  }
+}
+
+fn voters(sight: Sight) -> Text {
+  "{sight.wheels_in_sight()} wheels{if sight.covered_count() == 0 { "" } else { " in sight" }}"
 }
 
 fn movement(offset: Int) -> Text {

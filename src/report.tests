@@ -40,7 +40,7 @@ fn check_table(orrery: Orrery) -> Bool {
     if votes >= 7 { winners.push("The date is {cells[4]} ") }
   }
 
-  said = verdict(reader.read(orrery.sight()))
+  said = verdict(orrery.sight(), reader.read(orrery.sight()))
   expect winners.is_empty() == said.starts_with("No date fits")
   for winner in winners { expect said.starts_with(winner) }
   not winners.is_empty()

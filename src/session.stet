@@ -51,7 +51,11 @@ pub fn Session.obey(edit self, order: Order) -> Text? {
         reply == "{@view()}\nYou fooled it! The date was really {calendar.date_of(old @day)}."
       } else {
         reply
-          == if reader.read((old @orrery).sight()) is none { report.verdict(none) } else { @view() }
+          == if reader.read((old @orrery).sight()) is none {
+            report.verdict(@orrery.sight(), none)
+          } else {
+            @view()
+          }
       }
   }
 
@@ -90,7 +94,7 @@ fn Session.crank(edit self, day: Day) -> Text {
 
 fn Session.hand_back(self) -> Text {
   found = reader.read(@orrery.sight())
-  "{report.verdict(found)}\n{@judgment(found)}"
+  "{report.verdict(@orrery.sight(), found)}\n{@judgment(found)}"
 }
 
 fn Session.judgment(self, found: Reading?) -> Text {
@@ -108,7 +112,7 @@ fn fooled_line(true_day: Day) -> Text {
 // A fooled orrery repairs itself to the wrong day, which is its day from then on.
 fn Session.repair(edit self) -> Text {
   found = reader.read(@orrery.sight())
-  reading = found else return report.verdict(found)
+  reading = found else return report.verdict(@orrery.sight(), found)
   true_day = @day
   view = @crank(reading.day)
   if reading.day == true_day { view } else { "{view}\n{fooled_line(true_day)}" }

@@ -33,7 +33,7 @@ test "the game says whether the reader was right, stumped or fooled" {
   _ = session.enter("crank 2027-01-06")
   _ = session.enter("nudge {nudges}")
   expect session.enter("read")
-    == "{report.verdict(reader.read(session.orrery.sight()))}\n{judgment}"
+    == "{report.verdict(session.orrery.sight(), reader.read(session.orrery.sight()))}\n{judgment}"
 }
 
 test "explain and show describe the wheels as they are, after the nudges" {

@@ -50,23 +50,6 @@ pub fn Orrery.cranked_to(day: Day) -> Orrery {
   Orrery { positions }
 }
 
-pub data NoSuchTooth { wheel: Wheel }
-
-pub fn Orrery.showing(shown: [Int; wheel_count]) -> Orrery {
-  claim fails == any wheel: Wheel { not (0 <= shown[Int(wheel)] < wheel.teeth) }
-  claim if succeeds {
-    every wheel: Wheel { result.position(wheel) == shown[Int(wheel)] }
-  }
-
-  var positions = [u8(0); wheel_count]
-  for at, wheel in Wheel.all {
-    if not (0 <= shown[at] < wheel.teeth) { fail NoSuchTooth { wheel } }
-    positions[at] = u8(shown[at])
-  }
-
-  Orrery { positions }
-}
-
 pub fn Orrery.position(self, wheel: Wheel) -> Int { @positions[Int(wheel)] }
 
 pub fn Orrery.is_covered(self, wheel: Wheel) -> Bool { @covered[Int(wheel)] }
@@ -144,6 +127,27 @@ pub fn Orrery.sight(self) -> Sight {
   Sight { positions }
 }
 
+pub data NoSuchTooth { wheel: Wheel }
+
+pub fn Sight.showing(shown: [Int?; wheel_count]) -> Sight {
+  claim fails == any wheel: Wheel {
+    shown[Int(wheel)] is some(tooth) and not (0 <= tooth < wheel.teeth)
+  }
+
+  claim if succeeds {
+    every wheel: Wheel { result.position(wheel) == shown[Int(wheel)] }
+  }
+
+  var positions: [u8?; wheel_count] = [none; wheel_count]
+  for at, wheel in Wheel.all {
+    tooth = shown[at] else continue
+    if not (0 <= tooth < wheel.teeth) { fail NoSuchTooth { wheel } }
+    positions[at] = u8(tooth)
+  }
+
+  Sight { positions }
+}
+
 pub fn Sight.position(self, wheel: Wheel) -> Int? { Int(try @positions[Int(wheel)]) }
 
 pub fn Sight.is_covered(self, wheel: Wheel) -> Bool { @positions[Int(wheel)] is none }
@@ -151,6 +155,8 @@ pub fn Sight.is_covered(self, wheel: Wheel) -> Bool { @positions[Int(wheel)] is 
 pub fn Sight.covered_count(self) -> WheelCount { Wheel.all.count(wheel => @is_covered(wheel)) }
 
 pub fn Sight.wheels_in_sight(self) -> WheelCount { wheel_count - @covered_count() }
+
+pub fn Sight.has_too_few_wheels(self) -> Bool { @wheels_in_sight() < needed_wheels }
 
 pub fn Sight.nudge_limit(self) -> Int { nudge_limit(@covered_count()) }
 

@@ -1,6 +1,6 @@
 // Reads what the user types. The words are checked here, and nowhere else.
 import ./calendar
-import ./wheels { Day, Nudge, Orrery, Wheel, wheel_count }
+import ./wheels { Day, Nudge, Sight, Wheel, wheel_count }
 
 // A line of the game.
 pub type Order = crank(Day) | nudge(List<Nudge>) | read | explain | repair | show | help | quit
@@ -13,6 +13,7 @@ pub type Mistake =
   | bad_date(Text)
   | bad_nudge(Text)
   | unknown_wheel(Text)
+  | bad_position(Text)
   | wrong_position_count(Int)
   | no_such_tooth(Wheel)
 
@@ -24,6 +25,7 @@ pub fn Mistake.message(self) -> Text {
     :unknown_wheel(word) => {
       "there's no wheel called \"{word}\", only {Wheel.all.map(wheel => wheel.name).join(", ")}"
     }
+    :bad_position(word) => "\"{word}\" isn't a position, such as 21, or x for a covered wheel"
     :wrong_position_count(count) => "expected {wheel_count} positions, but got {count}"
     :no_such_tooth(wheel) => "{wheel.title}'s position has to be from 0 to {wheel.teeth - 1}"
   }
@@ -52,19 +54,27 @@ pub fn parse_change(word: Str) -> Change {
   }
 }
 
-pub fn parse_positions(numbers: [Int]) -> Orrery {
+// Reads a tooth's number. Returns none for x, which stands for a covered wheel.
+pub fn parse_position(word: Str) -> Int? {
+  if word is "x" | "X" { return none }
+  word.to_int() else fail Mistake.bad_position(word)
+}
+
+pub fn parse_positions(shown: [Int?]) -> Sight {
   claim succeeds
-    == (numbers.size == wheel_count
-      and every wheel: Wheel { 0 <= numbers[Int(wheel)] < wheel.teeth })
+    == (shown.size == wheel_count and every wheel: Wheel {
+      if shown[Int(wheel)] is some(tooth) { 0 <= tooth < wheel.teeth }
+    })
+
   claim if succeeds {
-    every wheel: Wheel { result.position(wheel) == numbers[Int(wheel)] }
+    every wheel: Wheel { result.position(wheel) == shown[Int(wheel)] }
   }
 
-  if numbers.size != wheel_count { fail Mistake.wrong_position_count(numbers.size) }
+  if shown.size != wheel_count { fail Mistake.wrong_position_count(shown.size) }
 
-  var shown = [0; wheel_count]
-  shown.copy_from(numbers)
-  Orrery.showing(shown) catch e { fail Mistake.no_such_tooth(e.wheel) }
+  var positions: [Int?; wheel_count] = [none; wheel_count]
+  positions.copy_from(shown)
+  Sight.showing(positions) catch e { fail Mistake.no_such_tooth(e.wheel) }
 }
 
 pub fn parse_order(line: Str) -> Order {
