@@ -83,7 +83,7 @@ fn read(positions: [Int?], options: Read) -> u8 {
   }
 
   sight = words.parse_positions(positions)
-  if options.explain { Console.print(report.working(sight)) }
+  if options.explain and report.working(sight) is some(working) { Console.print(working) }
 
   reading = reader.read(sight)
   Console.print(report.verdict(sight, reading))

@@ -204,6 +204,52 @@ test "read --explain shows each panel's day and its votes" with scenarios {
   })
 }
 
+test "read --explain pairs off the wheels in sight" with scenarios {
+  with_tool(() => {
+    expected = """
+      these four wheels             point to    wheels that agree
+      Mercury Earth Mars Ceres      7418-02-18  ####.... 4
+      Mercury Earth Jupiter Saturn  6271-06-16  ####.... 4
+      Mars Ceres Jupiter Saturn     past 9999
+      Mercury Earth Neptune Pluto   9580-02-24  ####.... 4
+      Mars Ceres Neptune Pluto      2027-01-06  ######.. 6
+      Jupiter Saturn Neptune Pluto  past 9999
+      A date needs 6 wheels to win.
+      The date is 2027-01-06 (day 739986). 6 of the 8 wheels in sight agree.
+        Mercury was nudged 1 tooth back.
+        Venus is covered, and belongs at 42.
+        Jupiter was nudged 26 teeth forward.
+        Uranus is covered, and belongs at 8.
+
+      """
+    expect run_command("read --explain 17 x 6 18 37 0 0 x 56 38")
+      == CommandResult { stdout: expected }
+  })
+}
+
+test "read --explain gives an odd last wheel no row" with scenarios {
+  with_tool(() => {
+    expected = """
+      these four wheels            point to    wheels that agree
+      Mercury Earth Ceres Jupiter  7934-03-11  ####... 4
+      Mercury Earth Saturn Uranus  4201-03-06  ####... 4
+      Ceres Jupiter Saturn Uranus  past 9999
+      A date needs 6 wheels to win.
+      No date fits: at least 2 of the 7 wheels in sight must have been nudged.
+
+      """
+    expect run_command("read --explain 26 x 32 x 20 45 50 23 x 20")
+      == CommandResult { exit_code: 1, stdout: expected }
+  })
+}
+
+test "read --explain with too few wheels gives just that verdict, once" with scenarios {
+  with_tool(() => {
+    expect run_command("read --explain x x x x x x x 23 51 20")
+      == CommandResult { exit_code: 1, stdout: "Too few wheels: it needs 4, and can see 3.\n" }
+  })
+}
+
 test "read refuses positions that the wheels can't show" with scenarios {
   with_tool(() => {
     expect run_command("read") == refusal("expected 10 positions, but got 0")

@@ -4,7 +4,7 @@ import ./calendar
 import ./reader { Reading }
 import ./trials { Score }
 import ./vote
-import ./wheels { Sight, Wheel, needed_wheels, wheel_count }
+import ./wheels { Sight, Wheel, needed_wheels }
 
 pub fn position(sight: Sight, wheel: Wheel) -> Text {
   if sight.position(wheel) is some(tooth) { "{tooth}" } else { "x" }
@@ -59,13 +59,19 @@ fn movement(offset: Int) -> Text {
   "{offset.abs().with_noun("tooth", "teeth")} {if offset > 0 { "forward" } else { "back" }}"
 }
 
-// Shows the vote.
-pub fn working(sight: Sight) -> Text {
+// Shows the vote. Returns none if too few wheels are in sight to hold one.
+pub fn working(sight: Sight) -> Text? {
+  if sight.has_too_few_wheels() { return none }
+
   var rows: List<List<Text>> = [["these four wheels", "point to", "wheels that agree"]]
   for row in vote.count(sight) {
     names = row.wheels.map(wheel => wheel.title).join(" ")
     rows.push(match row.tally {
-      some(tally) => [names, "{calendar.date_of(tally.day)}", bar(tally.votes)]
+      some(tally) => [
+        names,
+        "{calendar.date_of(tally.day)}",
+        bar(tally.votes, sight.wheels_in_sight()),
+      ]
       none => [names, "past 9999"]
     })
   }
@@ -73,7 +79,7 @@ pub fn working(sight: Sight) -> Text {
   unicode.format_table(rows, []) + "A date needs {vote.votes_to_win(sight)} wheels to win."
 }
 
-fn bar(votes: Int) -> Text { "{"#".repeat(votes).pad_end(wheel_count, '.')} {votes}" }
+fn bar(votes: Int, marks: Int) -> Text { "{"#".repeat(votes).pad_end(marks, '.')} {votes}" }
 
 pub fn scoreboard(scores: [Score]) -> Text {
   var rows: List<List<Text>> = [["nudged", "trials", "exact", "no date fits", "fooled"]]

@@ -16,31 +16,51 @@ fn first_day_shown(orrery: Orrery, titles: [Str]) -> Int {
   day
 }
 
-// Checks each printed row against the wheels, and the rows with 7 votes against the verdict.
+// The names in each row: the wheels in sight pair off, and each pair meets each earlier one.
+fn expected_rows(in_sight: [Wheel]) -> List<Text> {
+  var pairs = List<Text>(), rows = List<Text>()
+  for at in 0..in_sight.size / 2 {
+    pair = "{in_sight[2 * at].title} {in_sight[2 * at + 1].title}"
+    for earlier in pairs { rows.push("{earlier} {pair}") }
+    pairs.push(pair)
+  }
+
+  rows
+}
+
+// Checks each printed row against the wheels, and the rows with enough votes against the verdict.
 // Returns whether a date won.
 fn check_table(orrery: Orrery) -> Bool {
-  table_text = working(orrery.sight())
+  in_sight = Wheel.all.filter(wheel => not orrery.is_covered(wheel))
+  said = verdict(orrery.sight(), reader.read(orrery.sight()))
+  table_text = working(orrery.sight()) else {
+    expect in_sight.size < 4 and said.starts_with("Too few wheels")
+    return false
+  }
+
   lines = table_text.lines()
-  expect lines.size == 12 and lines[11] == "A date needs 7 wheels to win."
+  rows = expected_rows(in_sight)
+  to_win = [7, 7, 6, 6, 5, 5, 4][10 - in_sight.size]
+  expect lines.size == rows.size + 2 and lines.last() == "A date needs {to_win} wheels to win."
 
   var winners = List<Text>()
-  for line in lines[1..11] {
-    cells = line.words().list()
+  for at, names in rows {
+    cells = lines[at + 1].words().list()
+    expect cells[..4].join(" ") == names
     if cells[4..] == ["past", "9999"] {
       expect first_day_shown(orrery, cells[..4]) > 3_652_058
       continue
     }
 
     day = calendar.parse(cells[4]) else panic("a row has no date")
-    agreeing = Wheel.all.filter(wheel => orrery.position(wheel) == day % wheel.teeth)
+    agreeing = in_sight.filter(wheel => orrery.position(wheel) == day % wheel.teeth)
     expect cells[..4].all(name => agreeing.any(wheel => wheel.title == name))
 
     votes = agreeing.size
-    expect cells[5..].join(" ") == "{"#".repeat(votes)}{".".repeat(10 - votes)} {votes}"
-    if votes >= 7 { winners.push("The date is {cells[4]} ") }
+    expect cells[5..].join(" ") == "{"#".repeat(votes)}{".".repeat(in_sight.size - votes)} {votes}"
+    if votes >= to_win { winners.push("The date is {cells[4]} ") }
   }
 
-  said = verdict(orrery.sight(), reader.read(orrery.sight()))
   expect winners.is_empty() == said.starts_with("No date fits")
   for winner in winners { expect said.starts_with(winner) }
   not winners.is_empty()
@@ -58,7 +78,20 @@ test "the table's winner is the verdict's date, however many wheels move" (day: 
 }
 
 test "the table and the verdict agree on any positions" (orrery: Orrery) {
+  _ = check_table(orrery)
   _ = check_table(with_covers(orrery, 0))
+}
+
+test "the table and the verdict agree whichever wheels are covered" {
+  var rng = random.new(1)
+  for covered in 0..1 << 10 {
+    var orrery = with_covers(Orrery.cranked_to(rng.below(3_652_059)), covered)
+    expect check_table(orrery) == (covered.count_ones() <= 6)
+    for _ in 0..3 {
+      orrery.nudge(Wheel.all[rng.below(10)], 1 + rng.below(40))
+      _ = check_table(orrery)
+    }
+  }
 }
 
 test "the table and the verdict agree on each split between the two closest days" {

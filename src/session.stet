@@ -72,7 +72,7 @@ pub fn Session.obey(edit self, order: Order) -> Text? {
       @view()
     }
     :read => @hand_back()
-    :explain => report.working(@orrery.sight())
+    :explain => report.working(@orrery.sight()) else report.verdict(@orrery.sight(), none)
     :repair => @repair()
     :show => @view()
     :help => help
