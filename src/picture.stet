@@ -3,7 +3,8 @@
 // The sky is a grid of cells that are two characters wide, and so about square. Each wheel has its
 // own ring of cells, so one planet can never hide another.
 import math { tau }
-import ./wheels { Day, Orrery, Wheel, wheel_count }
+import ./report
+import ./wheels { Day, Sight, Wheel, wheel_count }
 
 // Cells are counted from the sun, with y going down.
 data Cell { x: Int, y: Int }
@@ -21,14 +22,16 @@ fn Ink.paint(self, text: Str, has_color: Bool) -> Text {
   if has_color { "\u{1b}[{@escape_code}m{text}\u{1b}[0m" } else { text }
 }
 
-// A wheel that isn't where `day` would put it is marked, and so is the place where it belongs.
-pub fn draw(orrery: Orrery, day: Day, has_color: Bool) -> Text {
+// A wheel that isn't where `day` would put it is marked, and so is the place where it belongs. A
+// covered wheel is only in the key.
+pub fn draw(sight: Sight, day: Day, has_color: Bool) -> Text {
   var marks = Map<Cell, Text>()
   marks[Cell { x: 0, y: 0 }] = Ink.sun.paint("**", has_color)
   for wheel in Wheel.all {
-    ink = ink_for(orrery.sight().offset(wheel, day))
+    tooth = sight.position(wheel) else continue
+    ink = ink_for(sight.offset(wheel, day))
     marks[cell_of(wheel, day % wheel.teeth)] = ink.paint("()", has_color)
-    marks[cell_of(wheel, orrery.position(wheel))] = ink.paint(wheel.title[..2], has_color)
+    marks[cell_of(wheel, tooth)] = ink.paint(wheel.title[..2], has_color)
   }
 
   var rows = List<Text>()
@@ -40,7 +43,7 @@ pub fn draw(orrery: Orrery, day: Day, has_color: Bool) -> Text {
     }
 
     if Wheel.all.get(y + wheel_count / 2) is some(wheel) {
-      row.add("   {key_line(orrery, wheel, day, has_color)}")
+      row.add("   {key_line(sight, wheel, day, has_color)}")
     }
 
     rows.push(row.trim_end())
@@ -53,10 +56,10 @@ fn ink_for(offset: Int) -> Ink {
   if offset == 0 { :in_place } else { :nudged }
 }
 
-fn key_line(orrery: Orrery, wheel: Wheel, day: Day, has_color: Bool) -> Text {
-  offset = orrery.sight().offset(wheel, day)
+fn key_line(sight: Sight, wheel: Wheel, day: Day, has_color: Bool) -> Text {
+  offset = sight.offset(wheel, day)
   name = ink_for(offset).paint(wheel.title.pad_end(7), has_color)
-  line = "{name} {"{orrery.position(wheel)}".pad_start(2)} of {wheel.teeth}"
+  line = "{name} {report.position(sight, wheel).pad_start(2)} of {wheel.teeth}"
   if offset == 0 { line } else { "{line}  nudged {if offset > 0 { "+" } else { "" }}{offset}" }
 }
 

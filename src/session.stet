@@ -81,7 +81,7 @@ pub fn Session.obey(edit self, order: Order) -> Text? {
 }
 
 pub fn Session.view(self) -> Text {
-  sky = picture.draw(@orrery, @day, @has_color)
+  sky = picture.draw(@orrery.sight(), @day, @has_color)
   nudged = @orrery.sight().wheels_against(@day).with_noun("wheel")
   "{sky}\nCranked to {calendar.date_of(@day)}, with {nudged} nudged."
 }
