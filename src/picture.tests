@@ -2,6 +2,7 @@ import ./helpers { with_covers }
 import ./wheels { Orrery }
 
 const three_nudges: [u8] = embed "golden/three_nudges.txt"
+const two_covers: [u8] = embed "golden/two_covers.txt"
 
 test "draws the planets, where the nudged ones belong, and the key" {
   var orrery = Orrery.cranked_to(718_997)
@@ -9,6 +10,15 @@ test "draws the planets, where the nudged ones belong, and the key" {
   orrery.nudge(:neptune, -20)
   orrery.nudge(:pluto, 1)
   expect (draw(orrery.sight(), 718_997, false) + "\n").bytes == three_nudges
+}
+
+test "draws the wheels in sight beside two covered ones" {
+  var orrery = Orrery.cranked_to(718_997)
+  orrery.set_covered([:venus, :pluto], true)
+  orrery.nudge(:venus, -10)
+  orrery.nudge(:mars, 3)
+  orrery.nudge(:ceres, -1)
+  expect (draw(orrery.sight(), 718_997, false) + "\n").bytes == two_covers
 }
 
 test "tooth 0 is at the top, and the teeth go clockwise" {

@@ -3,7 +3,7 @@ import ./calendar
 import ./picture
 import ./reader { Reading }
 import ./report
-import ./wheels { Day, Orrery, nudge_limit }
+import ./wheels { Day, Orrery, Wheel }
 import ./words { Order }
 
 // `day` is the player's secret. It's used to judge a reading, and the reader never gets it.
@@ -14,8 +14,10 @@ const opening_day: Day = 718_997  // 1969-07-20
 pub const greeting = "Try \"nudge mars+3 venus-10\" and then \"read\", or ask for \"help\"."
 
 const help = """
-  crank 1969-07-20       turn every wheel to a date
+  crank 1969-07-20       uncover every wheel, and turn it to a date
   nudge mars+3 venus-10  move single wheels by some teeth
+  cover venus pluto      hide wheels, at one spare each, where a nudge costs two
+  uncover venus          bring them back into sight
   read                   hand it back, to find the date and the culprits
   explain                see how it works that out
   repair                 let it put its wheels right
@@ -32,6 +34,8 @@ pub fn Session.obey(edit self, order: Order) -> Text? {
   claim match order {
     :crank(day) => @day == day and @orrery == Orrery.cranked_to(day)
     :nudge(nudges) => @day == old @day and @orrery == (old @orrery).after(nudges)
+    :cover(wheels) => @day == old @day and is_after_covering(@orrery, old @orrery, wheels, true)
+    :uncover(wheels) => @day == old @day and is_after_covering(@orrery, old @orrery, wheels, false)
     :repair => match reader.read((old @orrery).sight()) {
       some(reading) => @day == reading.day and @orrery == Orrery.cranked_to(reading.day)
       none => self == old self
@@ -39,12 +43,14 @@ pub fn Session.obey(edit self, order: Order) -> Text? {
     else => self == old self
   }
 
-  // Within the limit, a repair never costs the player their date, and leaves no wheel wrong.
-  claim if order is :repair and (old @orrery).sight().wheels_against(old @day) <= 3 {
-    @day == old @day and @orrery.sight().wheels_against(@day) == 0
+  // Within the limit, a repair keeps the date, and leaves no wheel wrong or covered.
+  claim if order is :repair
+      and 2 * (old @orrery).sight().wheels_against(old @day) + (old @orrery).sight().covered_count()
+        <= 6 {
+    @day == old @day and @orrery == Orrery.cranked_to(@day)
   }
 
-  // A repair replies with the picture or "No date fits", and adds a line if the date changed.
+  // A repair replies with the picture or the verdict, and adds a line if the date changed.
   claim if order is :repair {
     result is some(reply)
       and if @day != old @day {
@@ -71,6 +77,8 @@ pub fn Session.obey(edit self, order: Order) -> Text? {
       @orrery = @orrery.after(nudges)
       @view()
     }
+    :cover(wheels) => @set_covered(wheels, true)
+    :uncover(wheels) => @set_covered(wheels, false)
     :read => @hand_back()
     :explain => report.working(@orrery.sight()) else report.verdict(@orrery.sight(), none)
     :repair => @repair()
@@ -80,15 +88,29 @@ pub fn Session.obey(edit self, order: Order) -> Text? {
   }
 }
 
+// No wheel has moved, and only these have been covered or uncovered.
+spec fn is_after_covering(now: Orrery, before: Orrery, wheels: [Wheel], is_covered: Bool) -> Bool {
+  now.positions == before.positions and every wheel: Wheel {
+    now.is_covered(wheel) == if wheels.has(wheel) { is_covered } else { before.is_covered(wheel) }
+  }
+}
+
 pub fn Session.view(self) -> Text {
-  sky = picture.draw(@orrery.sight(), @day, @has_color)
-  nudged = @orrery.sight().wheels_against(@day).with_noun("wheel")
-  "{sky}\nCranked to {calendar.date_of(@day)}, with {nudged} nudged."
+  sight = @orrery.sight()
+  sky = picture.draw(sight, @day, @has_color)
+  nudged = sight.wheels_against(@day).with_noun("wheel")
+  covered = if sight.covered_count() == 0 { "" } else { " and {sight.covered_count()} covered" }
+  "{sky}\nCranked to {calendar.date_of(@day)}, with {nudged} nudged{covered}."
 }
 
 fn Session.crank(edit self, day: Day) -> Text {
   @day = day
   @orrery = Orrery.cranked_to(day)
+  @view()
+}
+
+fn Session.set_covered(edit self, wheels: [Wheel], is_covered: Bool) -> Text {
+  @orrery.set_covered(wheels, is_covered)
   @view()
 }
 
@@ -101,7 +123,10 @@ fn Session.judgment(self, found: Reading?) -> Text {
   match found {
     none => "It's stumped, but it isn't fooled."
     some(reading) if reading.day != @day => fooled_line(@day)
-    some(_) => "It's right. It takes {nudge_limit(0) + 1} wheels to fool it, if you can find how."
+    some(_) => {
+      fewest = @orrery.sight().nudges_to_fool().with_noun("wheel")
+      "It's right. It takes {fewest} to fool it, if you can find how."
+    }
   }
 }
 

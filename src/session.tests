@@ -1,5 +1,6 @@
 import time
-import ./wheels { Nudge, Wheel }
+import ./helpers { with_covers }
+import ./wheels { Nudge }
 
 fn Session.enter(edit self, line: Str) -> Text { @obey(words.parse_order(line)) else "" }
 
@@ -91,4 +92,64 @@ test "each fooled repair names the date from just before it" {
   expect session.enter("repair").ends_with("\nYou fooled it! The date was really 0001-01-01.")
   _ = session.enter("nudge mars-79335 ceres-79335 jupiter-79335 saturn-79335")
   expect session.enter("repair").ends_with("\nYou fooled it! The date was really 9999-12-31.")
+}
+
+test "cover and uncover reply as show does, and doing either twice is harmless" {
+  var session = Session()
+  covered = session.enter("cover venus pluto venus")
+  expect covered.ends_with("with 0 wheels nudged and 2 covered.")
+  expect session.enter("show") == covered and session.enter("cover pluto") == covered
+
+  uncovered = session.enter("uncover pluto venus mars")
+  expect session.enter("show") == uncovered and session.enter("uncover venus") == uncovered
+  expect session == Session()
+}
+
+test "with too few wheels, explain and repair give just that verdict, and change nothing" {
+  var session = Session()
+  _ = session.enter("nudge venus+1 pluto+1")
+  _ = session.enter("cover mercury venus earth mars ceres jupiter saturn")
+  before = session
+  expect session.enter(each("explain", "repair")) == "Too few wheels: it needs 4, and can see 3."
+  expect session == before
+}
+
+// `secret` only moves wheels that are covered. The rest of the game stays the same until one of
+// those is uncovered while it's out of place.
+test "no reply depends on where a covered wheel stands" (
+  covered: List<Wheel>,
+  nudges: FewNudges,
+  secret: List<Nudge>,
+  order: Order,
+) {
+  var honest = Session(has_color: true)
+  honest.orrery = honest.orrery.after(nudges)
+  honest.orrery.set_covered(covered + secret.map(nudge => nudge.wheel), true)
+  var sly = copy honest
+  sly.orrery = sly.orrery.after(secret)
+
+  for next in [:read, :explain, order, :repair] {
+    if next is :uncover(wheels) and secret.any(nudge => wheels.has(nudge.wheel)) { return }
+    expect sly.obey(next) == honest.obey(next)
+  }
+}
+
+test "whichever wheels are covered, it can be fooled by as few as it says" {
+  for covered in 0..1 << 10 {
+    fewest = [4, 4, 3, 3, 2, 2, 1].get(covered.count_ones()) else continue
+    var session = Session()
+    session.orrery = with_covers(session.orrery, covered)
+    count = if fewest == 1 { "1 wheel" } else { "{fewest} wheels" }
+    expect session.enter("read").ends_with("It takes {count} to fool it, if you can find how.")
+
+    // The first three wheels in sight can't tell the true day from one this much later.
+    in_sight = Wheel.all.filter(wheel => not session.orrery.is_covered(wheel))
+    gap = in_sight[0].teeth * in_sight[1].teeth * in_sight[2].teeth
+    for wheel in in_sight[3..3 + fewest] {
+      expect not session.enter("read").contains("You fooled it!")
+      session.orrery.nudge(wheel, gap)
+    }
+
+    expect session.enter("read").ends_with("You fooled it! The date was really 1969-07-20.")
+  }
 }

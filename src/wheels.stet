@@ -160,6 +160,12 @@ pub fn Sight.has_too_few_wheels(self) -> Bool { @wheels_in_sight() < needed_whee
 
 pub fn Sight.nudge_limit(self) -> Int { nudge_limit(@covered_count()) }
 
+// The fewest nudges in sight that can pass for another day. That day can share three wheels with
+// the true one, and the reader forgives it as many more as the limit.
+pub fn Sight.nudges_to_fool(self) -> Int {
+  @wheels_in_sight() - (needed_wheels - 1) - @nudge_limit()
+}
+
 // The wheel is in sight, and isn't where this day would put it.
 pub fn Sight.is_against(self, wheel: Wheel, day: Day) -> Bool {
   @position(wheel) is some(tooth) and tooth != day % wheel.teeth

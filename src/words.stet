@@ -3,7 +3,17 @@ import ./calendar
 import ./wheels { Day, Nudge, Sight, Wheel, wheel_count }
 
 // A line of the game.
-pub type Order = crank(Day) | nudge(List<Nudge>) | read | explain | repair | show | help | quit
+pub type Order =
+  | crank(Day)
+  | nudge(List<Nudge>)
+  | cover(List<Wheel>)
+  | uncover(List<Wheel>)
+  | read
+  | explain
+  | repair
+  | show
+  | help
+  | quit
 
 // A word after the date, in the `crank` command.
 pub type Change = nudge(Nudge) | cover(Wheel)
@@ -19,7 +29,7 @@ pub type Mistake =
 
 pub fn Mistake.message(self) -> Text {
   match self {
-    :bad_order => "try crank DATE, nudge mars+3, read, explain, repair, show, help or quit"
+    :bad_order => "try crank DATE, nudge mars+3, cover venus, uncover venus, read, explain, repair, show, help or quit"
     :bad_date(word) => "\"{word}\" isn't a date from 0001-01-01 to 9999-12-31"
     :bad_nudge(word) => "\"{word}\" isn't a nudge, such as mars+3 or venus-10"
     :unknown_wheel(word) => {
@@ -83,6 +93,8 @@ pub fn parse_order(line: Str) -> Order {
   match parts {
     ["crank", date] => :crank(parse_day(date))
     ["nudge", _, ..] => :nudge(parts[1..].map(word => parse_nudge(word)))
+    ["cover", _, ..] => :cover(parts[1..].map(name => parse_wheel(name)))
+    ["uncover", _, ..] => :uncover(parts[1..].map(name => parse_wheel(name)))
     ["read"] => :read
     ["explain"] => :explain
     ["repair"] => :repair
@@ -95,7 +107,10 @@ pub fn parse_order(line: Str) -> Order {
 
 test "an order may have any case and spacing, but no words too many or too few" {
   expect parse_order("  Crank\t0001-01-02 ") == :crank(1)
-  expect parse_order(each("", "crank", "nudge", "read it", "dance")) fails :bad_order
+  expect parse_order("Cover VENUS pluto") == :cover([:venus, :pluto])
+  expect parse_order(
+    each("", "crank", "nudge", "cover", "uncover", "read it", "dance")
+  ) fails :bad_order
 }
 
 test "a nudge is a wheel and a signed number" {
