@@ -6,7 +6,7 @@ import terminal
 import ./reader
 import ./report
 import ./session { Session }
-import ./trials { NudgeCount, Score }
+import ./trials { CoverCount, NudgeCount, Score }
 import ./wheels { Orrery, wheel_count }
 import ./words { Mistake }
 
@@ -25,9 +25,10 @@ data Read {
 
 data Trials {
   count: TrialCount = 100_000,  // how many trials to run
-  nudged: NudgeCount?,  // nudge this many wheels each time, and not each number from 0 to 10
+  nudged: NudgeCount?,  // nudge this many wheels in sight each time, and not each possible number
+  covered: CoverCount = 0,  // cover this many wheels, drawn afresh for each trial
   seed: Int?,  // repeat an earlier run
-}
+} where (nudged else 0) + covered <= wheel_count, "--nudged is more than the wheels in sight"
 
 type TrialCount = Int where it >= 1
 
@@ -91,26 +92,37 @@ fn read(positions: [Int?], options: Read) -> u8 {
 }
 
 // The real reader never misreads within the limit, so a test passes an experiment that does.
-fn run_trials(options: Trials, experiment: fn(Int, [NudgeCount], Int) -> List<Score>) -> u8 {
-  // It doesn't return if its table has a misread tampering of up to three wheels.
+fn run_trials(
+  options: Trials,
+  experiment: fn(Int, [NudgeCount], CoverCount, Int) -> List<Score>,
+) -> u8 {
+  // It doesn't return if its table has a misread tampering that costs at most the six spares.
   claim if succeeds {
     every report.scoreboard(shown) returned _ {
-      every row in shown { row.nudged > 3 or row.no_date + row.fooled == 0 }
+      every row in shown {
+        2 * row.nudged + options.covered > 6 or row.no_date + row.fooled == 0
+      }
     }
   }
 
   seed = options.seed else Random.below(1_000_000)
   nudge_counts: List<NudgeCount> = match options.nudged {
     some(nudged) => [nudged]
-    none => List.filled_by(wheel_count + 1, nudged => nudged)
+    none => List.filled_by(wheel_count - options.covered + 1, nudged => nudged)
   }
 
   start = Clock.monotonic()
-  scores = experiment(options.count, nudge_counts, seed)
+  scores = experiment(options.count, nudge_counts, options.covered, seed)
   seconds = (Clock.monotonic() - start).float_seconds()
   Console.print(report.scoreboard(scores))
-  Console.print("{options.count.with_noun("trial")} in {seconds.to_fixed(3)} s, with seed {seed}.")
-  if scores.any(score => score.breaks_guarantee()) { panic("a trial within the limit was misread") }
+  covered = if options.covered == 0 { "" } else { " and {options.covered} covered" }
+  Console.print(
+    "{options.count.with_noun("trial")} in {seconds.to_fixed(3)} s, with seed {seed}{covered}."
+  )
+  if scores.any(score => score.breaks_guarantee(options.covered)) {
+    panic("a trial within the limit was misread")
+  }
+
   0
 }
 

@@ -290,6 +290,54 @@ test "trials scores each number of nudged wheels, or just one" with scenarios {
   })
 }
 
+test "trials --covered has a row for each number of wheels in sight" with scenarios {
+  with_tool(() => {
+    for covered in 1..=6 {
+      tried = run_command("trials --covered {covered} --count {20 * (11 - covered)} --seed 1")
+      lines = tried.stdout.lines()
+      expect tried.exit_code == 0 and lines.size == 13 - covered
+      expect lines[12 - covered].ends_with(" s, with seed 1 and {covered} covered.")
+      for nudged in 0..=10 - covered {
+        exact = if 2 * nudged + covered <= 6 { 20 } else { 0 }
+        expect lines[nudged + 1].words().list()[..3].join(" ") == "{nudged} 20 {exact}"
+      }
+    }
+  })
+}
+
+test "trials can't cover more than the spares, or nudge more than are in sight" with scenarios {
+  with_tool(() => {
+    expect run_command("trials --covered 2 --nudged 8 --count 1").exit_code == 0
+    expect run_command("trials --covered 2 --nudged 9")
+      == refusal("--nudged is more than the wheels in sight (see --help)")
+    expect run_command("trials --covered{each(" 7", "=-1")}")
+      == refusal("--covered must be 0 to 6 (see --help)")
+  })
+}
+
+test "a seed gives the table that it gave before there were covers" with scenarios {
+  with_tool(() => {
+    expected = """
+      nudged  trials  exact  no date fits  fooled
+           0   2,000  2,000             0       0
+           1   2,000  2,000             0       0
+           2   2,000  2,000             0       0
+           3   2,000  2,000             0       0
+           4   2,000      0         2,000       0
+           5   2,000      0         1,999       1
+           6   2,000      0         2,000       0
+           7   2,000      0         1,998       2
+           8   2,000      0         1,998       2
+           9   2,000      0         1,998       2
+          10   2,000      0         2,000       0
+      22,000 trials in 0.000 s, with seed 1.
+
+      """
+    expect run_command("trials --count 22000 --seed 1{each("", " --covered 0")}")
+      == CommandResult { stdout: expected }
+  })
+}
+
 test "four trials of three wheels are all read exactly" with scenarios {
   with_tool(() => {
     tried = run_command("trials --count 4 --nudged 3 --seed 1")
@@ -302,20 +350,23 @@ test "four trials of three wheels are all read exactly" with scenarios {
   })
 }
 
-test "trials panics if it misreads up to three wheels, but not more" {
-  nudged: NudgeCount = each(0..=10)
+test "trials panics if it misreads within the limit, but not past it" {
+  covered: CoverCount = each(0..=6)
+  nudged: NudgeCount = each(0..=10 - covered)
   misread = each(Score { nudged, exact: 3, no_date: 1 }, Score { nudged, exact: 3, fooled: 1 })
   sound = Score { nudged: 3, exact: 4 }
   scores: List<Score> = each([misread], [misread, sound], [sound, misread])
-  options = Trials { count: 4, nudged: 3, seed: 1 }
+  options = Trials { count: 4, nudged: 3, covered, seed: 1 }
 
   sim.allow_panics(1)
-  exit_code: u8? = tasks.isolated(() => run_trials(options, (_, _, _) => copy scores)) catch stop {
+  exit_code: u8? = tasks.isolated(
+    () => run_trials(options, (_, _, _, _) => copy scores)
+  ) catch stop {
     expect stop.reason is :panic
     none
   }
 
-  expect exit_code == if nudged <= 3 { none } else { 0 }
+  expect exit_code == if 2 * nudged + covered <= 6 { none } else { 0 }
 }
 
 test "the seed that trials prints repeats its run" with scenarios {

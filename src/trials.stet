@@ -1,9 +1,10 @@
 // Tampers with orreries at random, and scores the reader against what was really done.
 import random
 import ./reader { Reading }
-import ./wheels { Orrery, Wheel, calendar_days, nudge_limit, wheel_count }
+import ./wheels { Orrery, Sight, Wheel, calendar_days, nudge_limit, spare_wheels, wheel_count }
 
 pub type NudgeCount = Int where 0 <= it <= wheel_count
+pub type CoverCount = Int where 0 <= it <= spare_wheels
 
 // How the trials with one number of nudged wheels ended.
 pub data Score { nudged: NudgeCount, exact: Int = 0, no_date: Int = 0, fooled: Int = 0 }
@@ -11,21 +12,23 @@ pub data Score { nudged: NudgeCount, exact: Int = 0, no_date: Int = 0, fooled: I
 pub fn Score.total(self) -> Int { @exact + @no_date + @fooled }
 
 // Only a bug could make this true.
-pub fn Score.breaks_guarantee(self) -> Bool { @nudged <= nudge_limit(0) and @exact != @total() }
+pub fn Score.breaks_guarantee(self, covered: CoverCount) -> Bool {
+  @nudged <= nudge_limit(covered) and @exact != @total()
+}
 
 // Shares the trials as evenly as possible among these numbers of nudged wheels.
-pub fn run(count: Int, nudge_counts: [NudgeCount], seed: Int) -> List<Score> {
-  require count >= 0
+pub fn run(count: Int, nudge_counts: [NudgeCount], covered: CoverCount, seed: Int) -> List<Score> {
+  require count >= 0, nudge_counts.all(nudged => nudged + covered <= wheel_count)
 
   // Each trial is a new tampering, which is put to the reader and scored by the reader's answer.
   claim tampered.calls.size == Score.record.calls.size
   claim reader.read.calls.size == Score.record.calls.size
   claim before Score.record(score, found, truth) {
-    last tampered(_, nudged) returned (orrery, done)
+    last tampered(_, nudged, hidden) returned (sight, done)
       and nudged == score.nudged
+      and hidden == covered
       and done == truth
-      and last reader.read(seen) returned found
-      and seen == orrery.sight()
+      and last reader.read(sight) returned found
   }
 
   // The table counts those trials and no others, and nothing else changes a row.
@@ -46,8 +49,8 @@ pub fn run(count: Int, nudge_counts: [NudgeCount], seed: Int) -> List<Score> {
         == Score.record.calls.size
       invariant is_as_recorded(score)
 
-      (orrery, truth) = tampered(edit rng, nudged)
-      score.record(reader.read(orrery.sight()), truth)
+      (sight, truth) = tampered(edit rng, nudged, covered)
+      score.record(reader.read(sight), truth)
     }
 
     scores.push(score)
@@ -74,11 +77,16 @@ fn Score.record(edit self, found: Reading?, truth: Reading) {
   }
 }
 
-// Returns an orrery on a random day with exactly this many wheels moved, and what was done to it.
-fn tampered(edit rng: random.Rng, nudged: NudgeCount) -> (Orrery, Reading) {
+// Covers this many wheels of an orrery on a random day, and moves exactly this many of the others.
+// Returns what's in sight, and what was done. A change to the order of the draws would change the
+// table that a seed gives.
+fn tampered(edit rng: random.Rng, nudged: NudgeCount, covered: CoverCount) -> (Sight, Reading) {
   var truth = Reading { day: rng.below(calendar_days), offsets: [0; wheel_count] }
   var orrery = Orrery.cranked_to(truth.day), order = Wheel.all
-  for done in 0..nudged {
+  for done in 0..covered { order.swap(done, done + rng.below(wheel_count - done)) }
+  orrery.set_covered(order[..covered], true)
+
+  for done in covered..covered + nudged {
     order.swap(done, done + rng.below(wheel_count - done))
     wheel = order[done]
     teeth = random_movement(edit rng, wheel)
@@ -86,7 +94,7 @@ fn tampered(edit rng: random.Rng, nudged: NudgeCount) -> (Orrery, Reading) {
     truth.offsets[Int(wheel)] = teeth
   }
 
-  (orrery, truth)
+  (orrery.sight(), truth)
 }
 
 // Picks any other tooth, and returns the shorter way to it.

@@ -1,16 +1,33 @@
-test "a trial moves exactly as many wheels as it says" (seed: Int, nudged: NudgeCount) {
+test "a trial covers and moves exactly as many wheels as it says" (seed: Int, nudged: NudgeCount) {
   var rng = random.new(seed)
-  (orrery, truth) = tampered(edit rng, nudged)
-  expect truth.offsets.count(offset => offset != 0) == nudged
-  for at, wheel in Wheel.all {
-    expect orrery.position(wheel) == (truth.day + truth.offsets[at]).floor_mod(wheel.teeth)
+  for covered in 0..=min(6, 10 - nudged) {
+    (sight, truth) = tampered(edit rng, nudged, covered)
+    expect truth.offsets.count(offset => offset != 0) == nudged
+    expect sight.positions.count(position => position is none) == covered
+    for at, wheel in Wheel.all {
+      match sight.position(wheel) {
+        some(tooth) => expect tooth == (truth.day + truth.offsets[at]).floor_mod(wheel.teeth)
+        none => expect truth.offsets[at] == 0
+      }
+    }
   }
+}
+
+test "any two wheels get covered, beside any other that's nudged" {
+  var rng = random.new(1), seen = Set<(List<Wheel>, Int?)>()
+  for _ in 0..10_000 {
+    (sight, truth) = tampered(edit rng, 1, 2)
+    covered = Wheel.all.filter(wheel => sight.is_covered(wheel))
+    seen.add((covered, truth.offsets.find_where(offset => offset != 0)))
+  }
+
+  expect seen.size == 45 * 8
 }
 
 test "every wheel gets nudged to each of its other teeth" {
   var rng = random.new(1), seen = Set<(Int, Int)>()
   for _ in 0..10_000 {
-    (_, truth) = tampered(edit rng, 1)
+    (_, truth) = tampered(edit rng, 1, 0)
     for at, offset in truth.offsets {
       if offset != 0 { seen.add((at, offset)) }
     }
@@ -22,7 +39,7 @@ test "every wheel gets nudged to each of its other teeth" {
 test "the trials' days are spread over the whole calendar" {
   var rng = random.new(1), by_tenth = [0; 10]
   for _ in 0..10_000 {
-    (_, truth) = tampered(edit rng, 0)
+    (_, truth) = tampered(edit rng, 0, 0)
     by_tenth[truth.day * 10 / 3_652_059] += 1
   }
 
@@ -33,19 +50,20 @@ test "a reading is exact only if its culprits are right too" {
   truth = Reading { day: 5, offsets: [1, 0, 0, 0, 0, 0, 0, 0, 0, 0] }
   var score = Score { nudged: 1 }
   score.record(truth, truth)
-  expect not score.breaks_guarantee()
+  expect not score.breaks_guarantee(0)
 
   score.record(none, truth)
   score.record(Reading { ..truth, day: 6 }, truth)
   score.record(Reading { ..truth, offsets: [0; 10] }, truth)
   expect score == Score { nudged: 1, exact: 1, no_date: 1, fooled: 2 }
-  expect score.breaks_guarantee()
+  expect score.breaks_guarantee(0)
 }
 
 test "every trial is run, and those within the limit are exact" (count: u8, seed: Int) {
-  scores = run(count, [0, 1, 2, 3, 4], seed)
+  covered = each(0..=6)
+  scores = run(count, [0, 1, 2, 3, 4], covered, seed)
   expect scores.sum(score => score.total()) == count
   for score in scores {
-    expect score.exact == if score.nudged <= 3 { score.total() } else { 0 }
+    expect score.exact == if 2 * score.nudged + covered <= 6 { score.total() } else { 0 }
   }
 }

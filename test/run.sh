@@ -20,6 +20,11 @@ expect_equal "$(sed -n 2p scores | tr -s ' ')" ' 3 100,000 100,000 0 0'
 timeout 5 "$PROGRAM" trials > scores
 grep -q '^100,000 trials in' scores
 
+for covered in 1 2 3 4 5 6; do
+  timeout 5 "$PROGRAM" trials --covered $covered --seed 1 > scores
+  grep -q "^100,000 trials in .* with seed 1 and $covered covered\.$" scores
+done
+
 # A seed repeats its run, including the few trials that pass for another day.
 "$PROGRAM" trials --nudged 4 --seed 1 | sed -n 2p > first
 "$PROGRAM" trials --nudged 4 --seed 1 | sed -n 2p > second
