@@ -3,7 +3,7 @@ test "a trial covers and moves exactly as many wheels as it says" (seed: Int, nu
   for covered in 0..=min(6, 10 - nudged) {
     (sight, truth) = tampered(edit rng, nudged, covered)
     expect truth.offsets.count(offset => offset != 0) == nudged
-    expect sight.positions.count(position => position is none) == covered
+    expect Wheel.all.count(wheel => sight.position(wheel) is none) == covered
     for at, wheel in Wheel.all {
       match sight.position(wheel) {
         some(tooth) => expect tooth == (truth.day + truth.offsets[at]).floor_mod(wheel.teeth)

@@ -64,7 +64,8 @@ pub fn Orrery.nudge(edit self, wheel: Wheel, teeth: Int) {
   claim @covered == old @covered
 
   // Whole turns are dropped first, so that a huge nudge can't overflow the sum.
-  @positions[Int(wheel)] = u8((@position(wheel) + teeth.floor_mod(wheel.teeth)) % wheel.teeth)
+  ahead = @position(wheel) + teeth.floor_mod(wheel.teeth)
+  @positions[Int(wheel)] = u8(if ahead < wheel.teeth { ahead } else { ahead - wheel.teeth })
 }
 
 pub data Nudge { wheel: Wheel, teeth: Int }
@@ -105,12 +106,15 @@ pub fn Orrery.set_covered(edit self, wheels: [Wheel], is_covered: Bool) {
   for wheel in wheels { @covered[Int(wheel)] = is_covered }
 }
 
-// What can be seen of an orrery: each wheel's tooth, or none if it's covered. Whatever is printed
-// is made from this and not from the Orrery, so that it can't give a covered wheel away.
-pub type Sight { pub readonly positions: [u8?; wheel_count] }
+// What can be seen of an orrery: each wheel's tooth, or `hidden` if it's covered. Whatever is
+// printed is made from this and not from the Orrery, so that it can't give a covered wheel away.
+pub type Sight { positions: [u8; wheel_count] }
   claim every wheel: Wheel {
-    if @positions[Int(wheel)] is some(tooth) { tooth < wheel.teeth }
+    @positions[Int(wheel)] < wheel.teeth or @positions[Int(wheel)] == hidden
   }
+
+// No wheel has this tooth. It makes the vote quicker than optional positions do.
+const hidden: u8 = 255
 
 pub fn Orrery.sight(self) -> Sight {
   claim every wheel: Wheel {
@@ -119,9 +123,9 @@ pub fn Orrery.sight(self) -> Sight {
 
   claim never panics
 
-  var positions: [u8?; wheel_count] = [none; wheel_count]
+  var positions = @positions
   for at in 0..wheel_count {
-    if not @covered[at] { positions[at] = @positions[at] }
+    if @covered[at] { positions[at] = hidden }
   }
 
   Sight { positions }
@@ -138,7 +142,7 @@ pub fn Sight.showing(shown: [Int?; wheel_count]) -> Sight {
     every wheel: Wheel { result.position(wheel) == shown[Int(wheel)] }
   }
 
-  var positions: [u8?; wheel_count] = [none; wheel_count]
+  var positions = [hidden; wheel_count]
   for at, wheel in Wheel.all {
     tooth = shown[at] else continue
     if not (0 <= tooth < wheel.teeth) { fail NoSuchTooth { wheel } }
@@ -148,9 +152,11 @@ pub fn Sight.showing(shown: [Int?; wheel_count]) -> Sight {
   Sight { positions }
 }
 
-pub fn Sight.position(self, wheel: Wheel) -> Int? { Int(try @positions[Int(wheel)]) }
+pub fn Sight.position(self, wheel: Wheel) -> Int? {
+  if @is_covered(wheel) { none } else { Int(@positions[Int(wheel)]) }
+}
 
-pub fn Sight.is_covered(self, wheel: Wheel) -> Bool { @positions[Int(wheel)] is none }
+pub fn Sight.is_covered(self, wheel: Wheel) -> Bool { @positions[Int(wheel)] == hidden }
 
 pub fn Sight.covered_count(self) -> WheelCount { Wheel.all.count(wheel => @is_covered(wheel)) }
 
@@ -174,8 +180,8 @@ pub fn Sight.is_against(self, wheel: Wheel, day: Day) -> Bool {
 pub fn Sight.wheels_against(self, day: Day) -> Int {
   claim result == Wheel.all.count(wheel => @is_against(wheel, day))
 
-  var count = 0
-  for wheel in Wheel.all { count += Int(@is_against(wheel, day)) }
+  var count = @wheels_in_sight()
+  for at, wheel in Wheel.all { count -= Int(@positions[at] == day % wheel.teeth) }
   count
 }
 
@@ -189,6 +195,7 @@ pub fn Sight.offset(self, wheel: Wheel, day: Day) -> Int {
   claim (result != 0) == @is_against(wheel, day)
 
   tooth = @position(wheel) else return 0
-  ahead = (tooth - day).floor_mod(wheel.teeth)
+  gap = tooth - day % wheel.teeth
+  ahead = if gap < 0 { gap + wheel.teeth } else { gap }
   if 2 * ahead > wheel.teeth { ahead - wheel.teeth } else { ahead }
 }
