@@ -1,5 +1,6 @@
-// The spec's promises, from the player's side: crank to a day, nudge some wheels and hand it back.
-// They have their own numbers and arithmetic, so that a change to the code's can't weaken them.
+// The spec's promises, from the player's side: crank to a day, nudge some wheels, cover some and
+// hand it back. They have their own numbers and arithmetic, so that a change to the code's can't
+// weaken them.
 import ./reader { Reading }
 import ./wheels { Day, Nudge, Orrery, Sight, Wheel, total_turn }
 
@@ -7,18 +8,45 @@ pub proof fn untouched_reads_back(day: Day) {
   claim reader.read(Orrery.cranked_to(day).sight()) == Reading { day, offsets: [0; 10] }
 }
 
-// There may be any number of nudges, of any size, as long as at most three wheels end up moved.
-pub proof fn three_wheels_are_put_right(day: Day, nudges: [Nudge]) {
-  require Wheel.all.count(wheel => total_turn(nudges, wheel) % wheel.teeth != 0) <= 3
-  claim reader.read(Orrery.cranked_to(day).after(nudges).sight()) is some(reading)
+fn handed_back(day: Day, nudges: [Nudge], covers: [Wheel]) -> Sight {
+  claim every wheel: Wheel {
+    result.position(wheel)
+      == if covers.has(wheel) {
+        none
+      } else {
+        (day % wheel.teeth + total_turn(nudges, wheel)).floor_mod(wheel.teeth)
+      }
+  }
+
+  claim never panics
+
+  var orrery = Orrery.cranked_to(day).after(nudges)
+  orrery.set_covered(covers, true)
+  orrery.sight()
+}
+
+spec fn is_moved_in_sight(wheel: Wheel, nudges: [Nudge], covers: [Wheel]) -> Bool {
+  not covers.has(wheel) and total_turn(nudges, wheel) % wheel.teeth != 0
+}
+
+// There may be any number of nudges, of any size, as long as twice the wheels in sight that end up
+// moved, plus the covered ones, come to six or less. With no covers, that's three wheels.
+pub proof fn six_spares_are_put_right(day: Day, nudges: [Nudge], covers: [Wheel]) {
+  require 2 * Wheel.all.count(wheel => is_moved_in_sight(wheel, nudges, covers))
+      + Wheel.all.count(wheel => covers.has(wheel))
+    <= 6
+  claim reader.read(handed_back(day, nudges, covers)) is some(reading)
     and reading.day == day
     and every wheel: Wheel {
-      reading.offsets[Int(wheel)] == shorter_way(total_turn(nudges, wheel), wheel)
+      reading.offsets[Int(wheel)]
+        == if covers.has(wheel) { 0 } else { shorter_way(total_turn(nudges, wheel), wheel) }
     }
 
-  sight = Orrery.cranked_to(day).after(nudges).sight()
+  sight = handed_back(day, nudges, covers)
   prove every wheel: Wheel {
-    sight.offset(wheel, day) == shorter_way(total_turn(nudges, wheel), wheel)
+    if not covers.has(wheel) {
+      sight.offset(wheel, day) == shorter_way(total_turn(nudges, wheel), wheel)
+    }
   } by {
     offset_is_the_shorter_way(sight, wheel, day, total_turn(nudges, wheel))
   }
@@ -26,9 +54,10 @@ pub proof fn three_wheels_are_put_right(day: Day, nudges: [Nudge]) {
   count_same(
     Wheel.all,
     wheel => sight.is_against(wheel, day),
-    wheel => total_turn(nudges, wheel) % wheel.teeth != 0,
+    wheel => is_moved_in_sight(wheel, nudges, covers),
   )
-  prove sight.wheels_against(day) <= 3
+  count_same(Wheel.all, wheel => sight.is_covered(wheel), wheel => covers.has(wheel))
+  prove sight.fits(day)
 }
 
 proof fn offset_is_the_shorter_way(sight: Sight, wheel: Wheel, day: Day, teeth: Int) {
@@ -46,16 +75,50 @@ spec fn shorter_way(teeth: Int, wheel: Wheel) -> Int {
   if forward <= back { forward } else { -back }
 }
 
-pub proof fn no_date_means_that_none_fits(orrery: Orrery) {
-  claim (reader.read(orrery.sight()) is none) == every day: Day {
-    2 * Wheel.all.count(
-      wheel => not orrery.covered[Int(wheel)] and orrery.positions[Int(wheel)] != day % wheel.teeth
-    ) + Wheel.all.count(wheel => orrery.covered[Int(wheel)]) > 6
+spec fn covered_wheels(sight: Sight) -> Int {
+  Wheel.all.count(wheel => sight.position(wheel) is none)
+}
+
+// The wheels in sight that must have been nudged, if this is the true day.
+spec fn nudged_wheels(sight: Sight, day: Day) -> Int {
+  Wheel.all.count(wheel => sight.position(wheel) is some(tooth) and tooth != day % wheel.teeth)
+}
+
+proof fn counts_agree(sight: Sight, day: Day) {
+  claim covered_wheels(sight) == sight.covered_count()
+  claim nudged_wheels(sight, day) == sight.wheels_against(day)
+
+  count_same(Wheel.all, wheel => sight.position(wheel) is none, wheel => sight.is_covered(wheel))
+}
+
+proof fn limits_agree(sight: Sight) {
+  claim every day: Day {
+    sight.fits(day) == (2 * nudged_wheels(sight, day) + covered_wheels(sight) <= 6)
+  } by {
+    counts_agree(sight, day)
   }
 }
 
-// This would fail if an Orrery remembered its day, and the reader looked.
-pub proof fn only_the_positions_matter(a: Orrery, b: Orrery) {
-  require a.positions == b.positions, a.covered == b.covered
+pub proof fn no_date_means_that_none_fits(sight: Sight) {
+  claim (reader.read(sight) is none)
+    == every day: Day { 2 * nudged_wheels(sight, day) + covered_wheels(sight) > 6 }
+
+  limits_agree(sight)
+}
+
+pub proof fn a_named_date_fits_four_wheels_or_more(sight: Sight) {
+  claim if reader.read(sight) is some(reading) {
+    10 - covered_wheels(sight) >= 4
+      and nudged_wheels(sight, reading.day) <= (6 - covered_wheels(sight)) / 2
+  }
+
+  limits_agree(sight)
+}
+
+// This would fail if a Sight remembered its day, or where a covered wheel stands.
+pub proof fn only_the_positions_in_sight_matter(a: Orrery, b: Orrery) {
+  require a.covered == b.covered
+  require every at in 0..10 { a.covered[at] or a.positions[at] == b.positions[at] }
+  claim a.sight() == b.sight()
   claim reader.read(a.sight()) == reader.read(b.sight())
 }

@@ -7,7 +7,7 @@
 part proofs/panels
 
 import ./distance
-import ./wheels { Day, Sight, Wheel, calendar_days, needed_wheels, wheel_count }
+import ./wheels { Day, Sight, Wheel, calendar_days, needed_wheels, spare_wheels, wheel_count }
 
 // A wheel is a culprit if its offset isn't 0. The offsets are in the order of `Wheel`.
 pub data Reading { day: Day, offsets: [Int; wheel_count] }
@@ -41,23 +41,45 @@ pub type Panel {
   pub readonly wheels: [Wheel; needed_wheels],
   weights: [u32; needed_wheels],
   period: u32,
+} where weights_are_right(wheels, weights, period)
+
+type Panels = List<Panel> where it.size <= 10
+
+// Each set of covered wheels has its panels. The build tests that they're enough.
+type PanelTable { by_cover: List<Panels> }
+  where by_cover.size == 1 << wheel_count,
+    every covered in 0..1 << wheel_count { are_enough(by_cover[covered], covered) }
+
+// A set of wheels, as a number with a bit for each.
+type WheelSet = Int where 0 <= it < 1 << wheel_count
+
+fn covered_set(sight: Sight) -> WheelSet {
+  claim every wheel: Wheel { is_in(result, wheel) == sight.is_covered(wheel) }
+
+  var set = 0
+  for at, wheel in Wheel.all { set += Int(sight.is_covered(wheel)) << at }
+  set
 }
 
-// The build works out the panels for each set of covered wheels, so that a reading needn't. A set
-// is a number with a bit for each wheel.
-const panels_by_cover = List.filled_by(1 << wheel_count, covered => panels_of_two_pairs(covered))
-const uncovered_panels = panels_by_cover[0]
+fn is_in(set: WheelSet, wheel: Wheel) -> Bool { (set >> Int(wheel)) & 1 == 1 }
+
+// The build works out the panels for each set of covered wheels, so that a reading needn't.
+const panel_table = PanelTable {
+  by_cover: List.filled_by(1 << wheel_count, covered => panels_of_two_pairs(covered)),
+}
+
+const uncovered_panels = panel_table.by_cover[0]
 
 pub fn panels(sight: Sight) -> [Panel] {
-  var covered = 0
-  for at, wheel in Wheel.all { covered += Int(sight.is_covered(wheel)) << at }
-  panels_by_cover[covered]
+  claim result.size <= 10
+
+  panel_table.by_cover[covered_set(sight)]
 }
 
 // An odd last wheel is in no panel.
-fn panels_of_two_pairs(covered: Int) -> List<Panel> {
+fn panels_of_two_pairs(covered: WheelSet) -> Panels {
   var found = List<Panel>()
-  wheels = Wheel.all.filter(wheel => (covered >> Int(wheel)) & 1 == 0)
+  wheels = Wheel.all.filter(wheel => not is_in(covered, wheel))
   for second in 2..wheels.size - 1 by 2 {
     for first in 0..second by 2 {
       found.push(Panel([wheels[first], wheels[first + 1], wheels[second], wheels[second + 1]]))
@@ -91,15 +113,14 @@ pub spec fn Panel.supports(self, sight: Sight, day: Day) -> Bool {
 
 // Returns the day that puts the panel's wheels where they are, unless it's beyond the calendar.
 pub fn Panel.proposal(self, sight: Sight) -> Day? {
-  proved require panels(sight).has(self)
   claim every day: Day { (result == day) == @supports(sight, day) }
 
   claim never panics
 
   // The weights are right, so the sum's remainder is the one day that these four wheels show.
-  proof panel_is_sound(self, sight)
   proof supported_day_is_the_remainder(self, sight)
   proof remainder_fits_each_wheel(self, sight)
+  proof sum_fits(self, sight)
   var sum: u32 = 0
   for at, wheel in @wheels { sum += @weights[at] * u32(try sight.position(wheel)) }
   Day.of(sum % @period)

@@ -62,7 +62,7 @@ test "there are only ten panels, and one of them avoids any three wheels" {
 }
 
 test "each weight counts on its own wheel alone, and their sum can't overflow" {
-  for panel in panels_by_cover.flat_map(listed => copy listed) {
+  for panel in panel_table.by_cover.flat_map(listed => copy listed) {
     var period = 1, largest_sum = 0
     for at, wheel in panel.wheels {
       period *= wheel.teeth

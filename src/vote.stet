@@ -37,12 +37,10 @@ pub fn count(sight: Sight) -> List<Row> {
   }
 
   proof reader.some_panel_is_untouched(sight)
-  proof every_wheel_votes(sight)
   reader.panels(sight).map(panel => row_of(panel, sight))
 }
 
 fn row_of(panel: Panel, sight: Sight) -> Row {
-  proved require reader.panels(sight).has(panel)
   claim result.wheels == panel.wheels
   claim every day: Day {
     (result.tally is some(tally) and tally.day == day) == panel.supports(sight, day)
@@ -55,11 +53,4 @@ fn row_of(panel: Panel, sight: Sight) -> Row {
   tally = panel.proposal(sight)
     .map(day => Tally { day, votes: sight.wheels_in_sight() - sight.wheels_against(day) })
   Row { wheels: panel.wheels, tally }
-}
-
-proof fn every_wheel_votes(sight: Sight) {
-  claim every day: Day {
-    Wheel.all.count(wheel => sight.position(wheel) == day % wheel.teeth)
-      == sight.wheels_in_sight() - sight.wheels_against(day)
-  }
 }

@@ -179,10 +179,29 @@ pub fn Sight.is_against(self, wheel: Wheel, day: Day) -> Bool {
 
 pub fn Sight.wheels_against(self, day: Day) -> Int {
   claim result == Wheel.all.count(wheel => @is_against(wheel, day))
+  claim @wheels_in_sight() - result
+    == Wheel.all.count(wheel => @position(wheel) == day % wheel.teeth)
 
+  proof every_wheel_votes(self, day, wheel_count)
   var count = @wheels_in_sight()
-  for at, wheel in Wheel.all { count -= Int(@positions[at] == day % wheel.teeth) }
+  for at, wheel in Wheel.all {
+    invariant @wheels_in_sight() - count
+      == Wheel.all[..at].count(other => @position(other) == day % other.teeth)
+
+    count -= Int(@positions[at] == day % wheel.teeth)
+  }
+
   count
+}
+
+proof fn every_wheel_votes(sight: Sight, day: Day, first_wheels: WheelCount) {
+  claim Wheel.all[..first_wheels].count(wheel => sight.is_covered(wheel))
+      + Wheel.all[..first_wheels].count(wheel => sight.is_against(wheel, day))
+      + Wheel.all[..first_wheels].count(wheel => sight.position(wheel) == day % wheel.teeth)
+    == first_wheels
+  decreases first_wheels
+
+  if first_wheels > 0 { every_wheel_votes(sight, day, first_wheels - 1) }
 }
 
 pub spec fn Sight.fits(self, day: Day) -> Bool { @wheels_against(day) <= @nudge_limit() }

@@ -6,38 +6,92 @@ pub proof fn some_panel_is_untouched(sight: Sight) {
     if sight.fits(day) {
       any panel in panels(sight) { panel.supports(sight, day) }
     }
+  } by {
+    some_panel_supports(panel_table, sight, day)
   }
 }
 
-spec fn Panel.weighted_sum(self, sight: Sight) -> Int {
-  @weights[0] * (sight.position(@wheels[0]) else 0)
-    + @weights[1] * (sight.position(@wheels[1]) else 0)
-    + @weights[2] * (sight.position(@wheels[2]) else 0)
-    + @weights[3] * (sight.position(@wheels[3]) else 0)
+proof fn some_panel_supports(tested: PanelTable, sight: Sight, day: Day) {
+  require sight.fits(day)
+  claim any panel in tested.by_cover[covered_set(sight)] { panel.supports(sight, day) }
+
+  (covered, nudged) = (covered_set(sight), nudged_set(sight, day))
+  size_of_set(covered)
+  size_of_set(nudged)
+  count_same(Wheel.all, wheel => is_in(covered, wheel), wheel => sight.is_covered(wheel))
+  count_same(Wheel.all, wheel => is_in(nudged, wheel), wheel => sight.is_against(wheel, day))
+  prove covered.count_ones() + 2 * nudged.count_ones() <= spare_wheels
+  prove are_enough(tested.by_cover[covered], covered)
+  prove one_is_clear(tested.by_cover[covered], covered, nudged)
 }
 
-// What a whole turn of one of the panel's wheels would add to the weighted sum.
-spec fn Panel.turn(self, at: Int) -> Int {
-  if 0 <= at < needed_wheels { @weights[at] * @wheels[at].teeth } else { 0 }
+spec fn nudged_set(sight: Sight, day: Day) -> WheelSet {
+  claim every wheel: Wheel { is_in(result, wheel) == sight.is_against(wheel, day) }
+
+  Wheel.all.sum(wheel => Int(sight.is_against(wheel, day)) << Int(wheel))
+}
+
+proof fn size_of_set(set: WheelSet) {
+  claim set.count_ones() == Wheel.all.count(wheel => is_in(set, wheel))
+}
+
+// Tries every way to nudge wheels within the limit.
+fn are_enough(listed: [Panel], covered: WheelSet) -> Bool {
+  every nudged in 0..1 << wheel_count {
+    covered.count_ones() + 2 * nudged.count_ones() > spare_wheels
+      or one_is_clear(listed, covered, nudged)
+  }
+}
+
+fn one_is_clear(listed: [Panel], covered: WheelSet, nudged: WheelSet) -> Bool {
+  listed.any(
+    panel => panel.wheels.all(wheel => not is_in(covered, wheel) and not is_in(nudged, wheel))
+  )
+}
+
+// The position of one of the panel's wheels. The sum is only used if all four are in sight.
+spec fn Panel.tooth(self, sight: Sight, place: Int) -> Int {
+  if 0 <= place < needed_wheels { sight.position(@wheels[place]) else 0 } else { 0 }
+}
+
+spec fn Panel.weighted_sum(self, sight: Sight) -> Int {
+  @weights[0] * @tooth(sight, 0)
+    + @weights[1] * @tooth(sight, 1)
+    + @weights[2] * @tooth(sight, 2)
+    + @weights[3] * @tooth(sight, 3)
 }
 
 // Modulo the period, a day adds 1 to the weighted sum, and a wheel's passing 0 takes nothing away.
-// The period spans the calendar, and the sum fits its type.
-spec fn Panel.is_sound(self) -> Bool {
-  @period >= calendar_days
-    and (@weights[0] + @weights[1] + @weights[2] + @weights[3]) % @period == 1
-    and (every at in 0..needed_wheels { @turn(at) % @period == 0 })
-    and @turn(0) + @turn(1) + @turn(2) + @turn(3) <= u32.max_value()
+// The period spans the calendar, and the sum fits its type. The build tests this of each Panel that
+// it works out, so `Panel.new` needs no proof of its own.
+fn weights_are_right(
+  wheels: [Wheel; needed_wheels],
+  weights: [u32; needed_wheels],
+  period: u32,
+) -> Bool {
+  period >= calendar_days
+    and (Int(weights[0]) + weights[1] + weights[2] + weights[3]) % period == 1
+    and (every at in 0..needed_wheels { (Int(weights[at]) * wheels[at].teeth) % period == 0 })
+    and (every at in 0..needed_wheels { Int(period) % wheels[at].teeth == 0 })
+    and (every at in 0..needed_wheels, other in 0..needed_wheels {
+      Int(weights[other]) % wheels[at].teeth == Int(other == at)
+    })
+    and Int(weights[0]) * wheels[0].teeth
+        + Int(weights[1]) * wheels[1].teeth
+        + Int(weights[2]) * wheels[2].teeth
+        + Int(weights[3]) * wheels[3].teeth
+      <= u32.max_value()
 }
 
-// This is about the numbers that the build worked out, so `Panel.new` needs no proof of its own.
-proof fn panel_is_sound(panel: Panel, sight: Sight) {
-  require panels(sight).has(panel)
-  claim panel.is_sound()
+proof fn sum_fits(panel: Panel, sight: Sight) {
+  claim panel.weighted_sum(sight) <= u32.max_value()
+
+  prove every at in 0..needed_wheels {
+    0 <= panel.weights[at] * panel.tooth(sight, at) <= panel.weights[at] * panel.wheels[at].teeth
+  }
 }
 
 proof fn supported_day_is_the_remainder(panel: Panel, sight: Sight) {
-  require panel.is_sound()
   claim every day: Day {
     if panel.supports(sight, day) { panel.weighted_sum(sight) % panel.period == day }
   } by {
@@ -46,7 +100,7 @@ proof fn supported_day_is_the_remainder(panel: Panel, sight: Sight) {
 }
 
 proof fn chinese_remainder(panel: Panel, sight: Sight, day: Day) {
-  require panel.is_sound(), panel.supports(sight, day)
+  require panel.supports(sight, day)
   claim panel.weighted_sum(sight) % panel.period == day
 
   // The sum is the day times the total weight, less each wheel's whole turns.
@@ -80,24 +134,50 @@ proof fn turns_are_whole_periods(weight: Int, teeth: Int, period: Int, day: Int)
 
 // The other direction: the number that a panel works out really puts its wheels where they are.
 proof fn remainder_fits_each_wheel(panel: Panel, sight: Sight) {
-  require panels(sight).has(panel)
-  claim every wheel in panel.wheels {
-    panel.weighted_sum(sight) % panel.period % wheel.teeth == sight.position(wheel)
-  }
-
-  if panels(sight).find(panel) is some(at) {
-    prove every place in 0..needed_wheels {
-      panel.weighted_sum(sight) % panel.period % panel.wheels[place].teeth
-        == sight.position(panel.wheels[place])
-    } by {
-      fits_one_wheel(at, place, sight)
-    }
+  claim every place in 0..needed_wheels {
+    panel.weighted_sum(sight) % panel.period % panel.wheels[place].teeth
+      == panel.tooth(sight, place)
+  } by {
+    fits_one_wheel(panel, place, sight)
   }
 }
 
-proof fn fits_one_wheel(at: Int, place: Int, sight: Sight) {
-  require 0 <= at < panels(sight).size, 0 <= place < needed_wheels
-  claim panels(sight)[at].weighted_sum(sight) % panels(sight)[at].period
-      % panels(sight)[at].wheels[place].teeth
-    == sight.position(panels(sight)[at].wheels[place])
+proof fn fits_one_wheel(panel: Panel, place: Int, sight: Sight) {
+  require 0 <= place < needed_wheels
+  claim panel.weighted_sum(sight) % panel.period % panel.wheels[place].teeth
+    == panel.tooth(sight, place)
+
+  // Each term of the sum is whole turns of this wheel, apart from the wheel's own position.
+  (weights, teeth) = (panel.weights, panel.wheels[place].teeth)
+  term_in_turns(weights[0], panel.tooth(sight, 0), teeth)
+  term_in_turns(weights[1], panel.tooth(sight, 1), teeth)
+  term_in_turns(weights[2], panel.tooth(sight, 2), teeth)
+  term_in_turns(weights[3], panel.tooth(sight, 3), teeth)  // all four alike
+  turns = weights[0] / teeth * panel.tooth(sight, 0)
+    + weights[1] / teeth * panel.tooth(sight, 1)
+    + weights[2] / teeth * panel.tooth(sight, 2)
+    + weights[3] / teeth * panel.tooth(sight, 3)
+  prove panel.weighted_sum(sight) == turns * teeth + panel.tooth(sight, place) by { cases place }
+  division_is_unique(panel.weighted_sum(sight), teeth, turns, panel.tooth(sight, place))
+
+  // So is each period that's taken off.
+  periods_are_whole_turns(panel.weighted_sum(sight), panel.period, teeth)
+}
+
+proof fn term_in_turns(weight: Int, tooth: Int, teeth: Int) {
+  require weight >= 0, teeth > 0
+  claim if weight % teeth == 0 { weight * tooth == weight / teeth * tooth * teeth }
+  claim if weight % teeth == 1 { weight * tooth == weight / teeth * tooth * teeth + tooth }
+}
+
+proof fn periods_are_whole_turns(sum: Int, period: Int, teeth: Int) {
+  require sum >= 0, period > 0, teeth > 0, period % teeth == 0
+  claim sum % period % teeth == sum % teeth
+
+  division_is_unique(
+    sum,
+    teeth,
+    sum / period * (period / teeth) + sum % period / teeth,
+    sum % period % teeth,
+  )
 }
