@@ -15,13 +15,18 @@ pub proof fn only_one_day_fits(sight: Sight, a: Day, b: Day) {
   require sight.fits(a), sight.fits(b)
   claim a == b
 
-  // A wheel in sight that's against neither day turns a whole number of times between them. At
-  // least four are like that, which would put the days further apart than the calendar is long.
-  if a != b {
-    (early, late) = (min(a, b), max(a, b))
-    others_divide_the_gap(sight, early, late, wheel_count)
-    multiple_is_large(late - early, wheel_count)
-  }
+  if a != b { days_are_far_apart(sight, a, b) }
+}
+
+pub proof fn days_are_far_apart(sight: Sight, a: Day, b: Day) {
+  require a != b
+  claim sight.wheels_against(a) + sight.wheels_against(b) + sight.covered_count() >= 7
+
+  // A wheel in sight that's against neither day turns a whole number of times between them. Four
+  // wheels like that would put the days further apart than the calendar is long.
+  (early, late) = (min(a, b), max(a, b))
+  others_divide_the_gap(sight, early, late, wheel_count)
+  multiple_is_large(late - early, wheel_count)
 }
 
 proof fn others_divide_the_gap(sight: Sight, early: Day, late: Day, first_wheels: Int) {

@@ -1,6 +1,7 @@
 // The spec's promises, from the player's side: crank to a day, nudge some wheels, cover some and
 // hand it back. They have their own numbers and arithmetic, so that a change to the code's can't
 // weaken them.
+import ./distance
 import ./reader { Reading }
 import ./wheels { Day, Nudge, Orrery, Sight, Wheel, total_turn }
 
@@ -113,6 +114,16 @@ pub proof fn a_named_date_fits_four_wheels_or_more(sight: Sight) {
   }
 
   limits_agree(sight)
+}
+
+// `nudges_to_fool` is the number in the game's "It takes 4 wheels to fool it".
+pub proof fn fewer_nudges_never_fool_it(sight: Sight, day: Day) {
+  require reader.read(sight) is some(reading) and reading.day != day
+  claim sight.nudges_to_fool() == [4, 4, 3, 3, 2, 2, 1][covered_wheels(sight)]
+  claim nudged_wheels(sight, day) >= sight.nudges_to_fool()
+
+  counts_agree(sight, day)
+  if reader.read(sight) is some(reading) { distance.days_are_far_apart(sight, day, reading.day) }
 }
 
 // This would fail if a Sight remembered its day, or where a covered wheel stands.

@@ -20,6 +20,15 @@ pub fn verdict(sight: Sight, found: Reading?) -> Text {
     )
   }
 
+  // With a date, it says where each covered wheel belongs.
+  claim if found is some(reading) {
+    every wheel: Wheel {
+      if sight.is_covered(wheel) {
+        result.contains("\n  {wheel.title} is covered, and belongs at {reading.day % wheel.teeth}.")
+      }
+    }
+  }
+
   reading = found else return no_date(sight)
 
   culprits = reading.offsets.count(offset => offset != 0)
@@ -27,6 +36,12 @@ pub fn verdict(sight: Sight, found: Reading?) -> Text {
   var text = "The date is {calendar.date_of(reading.day)} (day {reading.day}). "
   text.add("{support} {voters(sight)} agree.")
   for at, wheel in Wheel.all {
+    invariant every done in Wheel.all[..at] {
+      if sight.is_covered(done) {
+        text.contains("\n  {done.title} is covered, and belongs at {reading.day % done.teeth}.")
+      }
+    }
+
     if sight.is_covered(wheel) {
       text.add("\n  {wheel.title} is covered, and belongs at {reading.day % wheel.teeth}.")
     } else if reading.offsets[at] != 0 {

@@ -1,4 +1,6 @@
 // The puzzle, played a line at a time.
+part proofs/secrecy
+
 import ./calendar
 import ./picture
 import ./reader { Reading }
@@ -43,6 +45,16 @@ pub fn Session.obey(edit self, order: Order) -> Text? {
     else => self == old self
   }
 
+  claim @has_color == old @has_color
+  claim match order {
+    :crank(_) | :nudge(_) | :cover(_) | :uncover(_) | :show => result == @view()
+    :read => result == @hand_back()
+    :explain => result == @explanation()
+    :help => result == help
+    :quit => result is none
+    :repair => true  // The claims below give its reply.
+  }
+
   // Within the limit, a repair keeps the date, and leaves no wheel wrong or covered.
   claim if order is :repair
       and 2 * (old @orrery).sight().wheels_against(old @day) + (old @orrery).sight().covered_count()
@@ -80,7 +92,7 @@ pub fn Session.obey(edit self, order: Order) -> Text? {
     :cover(wheels) => @set_covered(wheels, true)
     :uncover(wheels) => @set_covered(wheels, false)
     :read => @hand_back()
-    :explain => report.working(@orrery.sight()) else report.verdict(@orrery.sight(), none)
+    :explain => @explanation()
     :repair => @repair()
     :show => @view()
     :help => help
@@ -112,6 +124,10 @@ fn Session.crank(edit self, day: Day) -> Text {
 fn Session.set_covered(edit self, wheels: [Wheel], is_covered: Bool) -> Text {
   @orrery.set_covered(wheels, is_covered)
   @view()
+}
+
+fn Session.explanation(self) -> Text {
+  report.working(@orrery.sight()) else report.verdict(@orrery.sight(), none)
 }
 
 fn Session.hand_back(self) -> Text {

@@ -1,0 +1,42 @@
+// Why nothing that the game prints depends on where a covered wheel stands.
+part of session
+
+// Two games that only differ in where covered wheels stand get the same reply, and still only
+// differ in that afterwards. So no run of orders can tell them apart, until one of those wheels is
+// uncovered.
+pub fn covered_wheels_stay_secret(a: Session, b: Session, order: Order) -> Bool {
+  proved require a.looks_like(b)
+  proved require if order is :uncover(wheels) {
+    every wheel in wheels { a.orrery.position(wheel) == b.orrery.position(wheel) }
+  }
+
+  claim result
+
+  var first = copy a, second = copy b
+  (first_reply, second_reply) = (first.obey(order), second.obey(order))
+  prove every wheel: Wheel {
+    a.orrery.sight().position(wheel) == b.orrery.sight().position(wheel)
+  }
+
+  prove every wheel: Wheel {
+    first.orrery.sight().position(wheel) == second.orrery.sight().position(wheel)
+  } by {
+    cases order
+  }
+
+  prove first.looks_like(second)
+  proof same_words(first, second)
+  prove first_reply == second_reply by { cases order }
+  first_reply == second_reply and first.looks_like(second)
+}
+
+proof fn same_words(a: Session, b: Session) {
+  require a.looks_like(b)
+  claim if a.view() returns one and b.view() returns other { one == other }
+  claim a.hand_back() == b.hand_back()
+  claim a.explanation() == b.explanation()
+}
+
+fn Session.looks_like(self, other: Session) -> Bool {
+  @day == other.day and @has_color == other.has_color and @orrery.sight() == other.orrery.sight()
+}
