@@ -16,11 +16,11 @@ fn check_every_day() {
   }
 }
 
-// Checks this orrery, and each way to nudge up to `more` of the wheels from `first_wheel` on.
-// Returns the number of orreries that it checked.
+// Checks this orrery, and each way to nudge up to `more` of the wheels in sight from `first_wheel`
+// on. Returns the number of orreries that it checked.
 fn check_nudges(orrery: Orrery, expected: Reading, first_wheel: Int, more: Int) -> Int {
   if reader.read(orrery.sight()) != expected {
-    panic("day {expected.day} with {expected.offsets} is misread")
+    panic("day {expected.day} with {expected.offsets} is misread, under {orrery.covered}")
   }
 
   if more == 0 { return 1 }
@@ -28,6 +28,7 @@ fn check_nudges(orrery: Orrery, expected: Reading, first_wheel: Int, more: Int) 
   var checked = 1
   for at in first_wheel..wheel_count {
     wheel = Wheel.all[at]
+    if orrery.is_covered(wheel) { continue }
     for teeth in -((wheel.teeth - 1) / 2)..=wheel.teeth / 2 {
       if teeth == 0 { continue }
       var nudged = orrery, reading = expected
@@ -47,8 +48,27 @@ fn check_every_tampering(day: Day) {
   }
 }
 
+// Tries each way to cover one to six wheels, with each way to spend the other spares on nudges.
+fn check_every_cover(day: Day) {
+  var checked = 0
+  for covered in 1..1 << wheel_count {
+    if covered.count_ones() > 6 { continue }
+
+    var orrery = Orrery.cranked_to(day)
+    orrery.set_covered(Wheel.all.filter(wheel => (covered >> Int(wheel)) & 1 == 1), true)
+    untouched = Reading { day, offsets: [0; wheel_count] }
+    checked += check_nudges(orrery, untouched, 0, (6 - covered.count_ones()) / 2)
+  }
+
+  if checked != 4_282_804 {
+    panic("checked {checked} tamperings with covers, which isn't all of them")
+  }
+}
+
 fn main() {
   check_every_day()
   check_every_tampering(0)
   check_every_tampering(calendar_days - 1)
+  check_every_cover(0)
+  check_every_cover(calendar_days - 1)
 }
