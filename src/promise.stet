@@ -88,8 +88,6 @@ spec fn nudged_wheels(sight: Sight, day: Day) -> Int {
 proof fn counts_agree(sight: Sight, day: Day) {
   claim covered_wheels(sight) == sight.covered_count()
   claim nudged_wheels(sight, day) == sight.wheels_against(day)
-
-  count_same(Wheel.all, wheel => sight.position(wheel) is none, wheel => sight.is_covered(wheel))
 }
 
 proof fn limits_agree(sight: Sight) {

@@ -184,13 +184,7 @@ pub fn Sight.wheels_against(self, day: Day) -> Int {
 
   proof every_wheel_votes(self, day, wheel_count)
   var count = @wheels_in_sight()
-  for at, wheel in Wheel.all {
-    invariant @wheels_in_sight() - count
-      == Wheel.all[..at].count(other => @position(other) == day % other.teeth)
-
-    count -= Int(@positions[at] == day % wheel.teeth)
-  }
-
+  for at, wheel in Wheel.all { count -= Int(@positions[at] == day % wheel.teeth) }
   count
 }
 

@@ -20,13 +20,10 @@ pub fn covered_wheels_stay_secret(a: Session, b: Session, order: Order) -> Bool 
 
   prove every wheel: Wheel {
     first.orrery.sight().position(wheel) == second.orrery.sight().position(wheel)
-  } by {
-    cases order
   }
 
-  prove first.looks_like(second)
   proof same_words(first, second)
-  prove first_reply == second_reply by { cases order }
+  prove first_reply == second_reply
   first_reply == second_reply and first.looks_like(second)
 }
 
