@@ -137,7 +137,7 @@ fn find_day(sight: Sight) -> Day? {
 
   proof some_panel_is_untouched(sight)
 
-  // The compiler unrolls the vote on a constant list, which makes `trials` a fifth quicker.
+  // The compiler unrolls the vote on a constant list, which makes `trials` a sixth quicker.
   if sight.covered_count() == 0 { return first_winner(uncovered_panels, sight) }
   first_winner(panels(sight), sight)
 }

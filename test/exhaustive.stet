@@ -5,13 +5,13 @@ import /src/wheels { Day, Orrery, Wheel, calendar_days, wheel_count }
 
 fn check_every_day() {
   for day in 0..calendar_days {
-    orrery = Orrery.cranked_to(day)
-    if reader.read(orrery.sight()) != (Reading { day, offsets: [0; wheel_count] }) {
+    sight = Orrery.cranked_to(day).sight()
+    if reader.read(sight) != (Reading { day, offsets: [0; wheel_count] }) {
       panic("day {day} doesn't read back")
     }
 
-    for panel in reader.panels(orrery.sight()) {
-      if panel.proposal(orrery.sight()) != day { panic("{panel.wheels} is wrong on day {day}") }
+    for panel in reader.panels(sight) {
+      if panel.proposal(sight) != day { panic("{panel.wheels} is wrong on day {day}") }
     }
   }
 }
