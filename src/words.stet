@@ -29,7 +29,8 @@ pub type Mistake =
 
 pub fn Mistake.message(self) -> Text {
   match self {
-    :bad_order => "try crank DATE, nudge mars+3, cover venus, uncover venus, read, explain, repair, show, help or quit"
+    :bad_order => "try crank DATE, nudge mars+3, cover venus, uncover venus, "
+      + "read, explain, repair, show, help or quit"
     :bad_date(word) => "\"{word}\" isn't a date from 0001-01-01 to 9999-12-31"
     :bad_nudge(word) => "\"{word}\" isn't a nudge, such as mars+3 or venus-10"
     :unknown_wheel(word) => {
