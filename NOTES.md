@@ -8,13 +8,15 @@ With C wheels covered, the limit is (6 − C) / 2 nudged wheels in sight, rounde
 more covered, nothing is within it.
 
 1. An untouched orrery reads back the day that I set it to, and blames no wheel.
-2. If twice the nudged wheels in sight, plus the covered ones, come to six or less, it finds my date.
+2. If twice the nudged wheels in sight, plus the covered ones, come to six or less, it finds my
+   date.
 3. It then names exactly the wheels in sight that I nudged, and how far each one moved, and says
    where each covered wheel belongs.
 4. It names a date only if four wheels are in sight and that date fits within the limit. With fewer
    it says "Too few wheels". Otherwise it says that no date fits when, and only when, every date
    would need more nudges than the limit.
-5. It doesn't peek: its answer depends on which wheels are in sight, their positions and nothing else.
+5. It doesn't peek: its answer depends on which wheels are in sight, their positions and nothing
+   else.
 6. It never searches the calendar day by day, so 100,000 trial tamperings take seconds at most.
    That means the `trials` command. A script for `play` needn't be as quick.
 7. A repair says "You fooled it!" when, and only when, it changes the game's date, and it names the

@@ -8,9 +8,10 @@ recovers the date and says which wheels you moved, and how far.
     stet build -o tmp/orrery
     tmp/orrery play
 
-`play` draws the orrery, and takes `crank 2027-01-06`, `nudge mars+3 venus-10`, `read`, `explain`,
-`repair`, `show`, `help` and `quit`. It needs a font with braille characters. If you fool it, `read`
-and `repair` both say so, and name the true date. After a repair, the wrong date is the game's.
+`play` draws the orrery, and takes `crank 2027-01-06`, `nudge mars+3 venus-10`, `cover venus pluto`,
+`uncover venus`, `read`, `explain`, `repair`, `show`, `help` and `quit`. It needs a font with
+braille characters. If you fool it, `read` and `repair` both say so, and name the true date. After a
+repair, the wrong date is the game's.
 
 The two halves also run apart, so you can see that nothing but the positions gets through:
 
@@ -21,11 +22,39 @@ The two halves also run apart, so you can see that nothing but the positions get
       Venus was nudged 10 teeth back.
       Mars was nudged 3 teeth forward.
 
-`read --explain` shows the working. The exit code is 1 if no date fits, 2 for a mistake in the
-command, and 101 if the output couldn't be written.
+`read --explain` shows the working. The exit code is 1 if no date fits or too few wheels are in
+sight, 2 for a mistake in the command, and 101 if the output couldn't be written.
 
 `tmp/orrery trials` scores 100,000 random tamperings of 0 to 10 wheels, in about 0.02 seconds. It
-takes `--count`, `--nudged` and `--seed`.
+takes `--count`, `--nudged`, `--covered` and `--seed`.
+
+## A cover costs one spare, and a nudge costs two
+A covered wheel is an erasure: the reader knows which wheel is missing, and only has to work out
+where it belongs. With a secret nudge, it also has to find which wheel is lying. So four nudges are
+too many for six spares:
+
+    $ tmp/orrery read $(tmp/orrery crank 1969-07-20 venus-10 mars+3 ceres-1 pluto+5)
+    No date fits: more than 3 wheels must have been nudged.
+
+Now cover two of those same four wheels. That costs 1 + 1 + 2 + 2, which is just six:
+
+    $ tmp/orrery crank 1969-07-20 venus-10 mars+3 ceres-1 pluto+5 venus=x pluto=x
+    21 x 32 41 19 45 52 23 51 x
+    $ tmp/orrery read 21 x 32 41 19 45 52 23 51 x
+    The date is 1969-07-20 (day 718997). 6 of the 8 wheels in sight agree.
+      Venus is covered, and belongs at 37.
+      Mars was nudged 3 teeth forward.
+      Ceres was nudged 1 tooth back.
+      Pluto is covered, and belongs at 20.
+
+| Wheels covered                        | 0 | 1 | 2 | 3 | 4 | 5 | 6 |
+|---------------------------------------|---|---|---|---|---|---|---|
+| The limit: nudges that it puts right  | 3 | 2 | 2 | 1 | 1 | 0 | 0 |
+| The fewest nudges that could fool it  | 4 | 4 | 3 | 3 | 2 | 2 | 1 |
+
+Only nudges in sight count. With six covered, no wheel is spare, and `trials --covered 6` shows a
+single nudge fooling it more than half the time. With seven or more, it has too few wheels to name
+any date.
 
 ## How it works
 Take the wheels as five pairs. Three nudges spoil at most three pairs, so two pairs are whole, and
@@ -33,64 +62,83 @@ the Chinese remainder theorem gives the true day from those four wheels. There a
 choose two pairs. The reader tries each, and accepts a day that at least seven wheels support. Any
 two days differ on at least seven wheels, so only one day can win.
 
-Heavier tampering nearly always gets "No date fits", but at random it passes for another day up to
-about once in 2,000 tries. Can you fool it on purpose, with just four wheels? Here's a hint: Mercury,
-Venus and Earth all come back to the same place every 41 × 43 × 45 days.
+With covers, the wheels in sight pair off in order, and an odd last one only votes. There are always
+two more pairs than the limit, so two are still whole. A day needs as many votes as
+the wheels in sight, less the limit.
+
+With nothing covered, heavier tampering nearly always gets "No date fits", but at random it passes
+for another day up to about once in 2,000 tries. Can you fool it on purpose, with just four wheels?
+Here's a hint: Mercury, Venus and Earth all come back to the same place every 41 × 43 × 45 days.
 
 ## What's proved
 The spec's promises, which src/promise.stet states in its terms:
 - An untouched orrery reads back its day, and blames no wheel.
-- Crank to any day, and make any nudges that leave at most three wheels moved. The reading is that
-  day, with exactly those wheels, and how far each moved by the shorter way.
-- The reader finds no day when, and only when, every day would need more than three nudges.
-- The same positions always get the same reading.
+- Crank to any day, and make any nudges and covers such that twice the moved wheels in sight, plus
+  the covered ones, come to six or less. The reading is that day, with exactly those moved wheels,
+  and how far each moved by the shorter way.
+- The reader finds no day when, and only when, every day would cost more than those six spares. A
+  day that it names has four wheels or more in sight, and fits within the limit.
+- The same positions in sight always get the same reading, wherever the covered wheels stand.
+- It's never fooled by fewer nudges than the table above gives.
 
 The machine and the reader:
-- Cranking puts each wheel on the day's remainder. A nudge moves its wheel that far, and no other.
-- No positions are within three nudges of two different days.
-- However heavy the tampering, a day that the reader names has at least seven wheels' support. The
-  culprits are exactly the wheels that disagree with that day, and each distance is the shorter way
-  from where the wheel belongs to where it is.
+- Cranking uncovers each wheel, and puts it on the day's remainder. A nudge moves its wheel that
+  far, and no other, covered or not. Covering and uncovering move nothing.
+- No positions are within the limit of two different days.
+- However heavy the tampering, the culprits are exactly the wheels in sight that disagree with the
+  day that the reader names, and each distance is the shorter way from where the wheel belongs to
+  where it is.
 - A reading always ends, never panics, and puts at most ten days to the wheels' vote. The compiler
   also checks that the reader uses no clock, file, input or random numbers.
 - In the vote that `explain` shows, each row's day is the one that its four wheels point to, and its
-  votes are the wheels that agree. A day has seven votes or more in some row exactly if the reader
-  names it.
+  votes are the wheels in sight that agree. A day has enough votes in some row exactly if the
+  reader names it.
 
 The commands and the game:
 - The calendar runs from 0001-01-01 to 9999-12-31, a day at a time. Every day has a date that can be
   typed, and prints as the date that was typed.
-- Ten numbers are taken as positions exactly if each is one of its wheel's teeth. Given those, the
-  `read` command's result is 1 if no date fits, and otherwise 0.
+- Ten positions are accepted exactly if each is a cover or one of its wheel's teeth. Given those,
+  the `read` command's result is 1 if it reads no date, and otherwise 0.
 - A command that runs to its end has written out all that it printed, or else its result is 101.
-- The verdict's words begin with the date of the reading, or with "No date fits" if there's none.
-- In the game, only `crank`, `nudge` and `repair` change anything, and `nudge` leaves the game's date
-  alone. With at most three wheels moved, `repair` keeps that date, and puts every wheel right.
+- The verdict's words begin with the date of the reading, and say where each covered wheel belongs.
+  With no date, they begin with "Too few wheels" if under four are in sight, or else "No date fits".
+- In the game, only `crank`, `nudge`, `cover`, `uncover` and `repair` change anything, and only the
+  first and last of those can change the game's date. Within the limit, `repair` keeps that date,
+  and uncovers every wheel and puts it right. A `repair` that reads no date changes nothing.
+- No reply in the game depends on where a covered wheel stands, whatever orders are given, until
+  that wheel is uncovered.
 - The reply to `repair` ends with "You fooled it!" and the date from just before, when and only when
-  it changes the game's date. The rest of it is just what `show` would then give, or "No date fits".
+  it changes the game's date. The rest of it is just what `show` would then give, or the verdict.
 - Every trial that `trials` counts is a new tampering whose wheels were put to the reader. It's
   scored as exact, no date or fooled by comparing that answer with the record of what was done. The
   table is made from those scores.
 
 ## What's only tested
-The proofs start once the user's words have become dates, numbers, nudges and orders. Apart from the
-start of the verdict and the reply to `repair`, they stop at the values that get printed. So these
-rest on tests:
-- Reading the command line, a nudge's words and the game's lines, and passing on the exit code.
+The proofs start once the user's words have become dates, numbers, nudges and orders. Apart from
+what's said above of the verdict and the game's replies, they stop at the values that get printed.
+So these rest on tests:
+- Reading the command line, the words for a nudge, a cover or a position, and the game's lines, and
+  passing on the exit code.
 - What each command prints, including the lines that name the culprits. A test runs `crank` and then
-  `read` on generated dates and nudges, and compares the whole output with a model's.
+  `read` on generated dates, nudges and covers, and compares the whole output with a model's.
 - The wording of `explain`. Tests read the printed table back, and check each row against the
   wheels, and its winner against the verdict.
 - The picture, the game's other replies, and the wording of the table from `trials`.
-- How `trials` draws its tamperings and records them, and that it runs as many as you asked for.
+- That the fewest nudges in the table above are enough to fool it, and that the game says that
+  number. A test does it under every set of up to six covers.
+- How `trials` draws its covers and tamperings and records them, that it runs as many as you asked
+  for, and that an old seed gives its old table.
 - That the calendar needs four wheels, which is why six count as spare.
 - The speed, and so that no other part of a reading searches the calendar. A script gives 100,000
-  trials five seconds.
+  trials five seconds, for each number of covers.
 
 The proofs are about the source, so a script also runs the optimized reader on all 3,652,059 days,
-and on every tampering of up to three wheels on the first and last of them. Other tests compare the
-reader with a plain version that tries all 210 sets of four.
+and on every set of covers and nudges within the limit on the first and last of them. Other tests
+compare the reader with a plain version that tries every four wheels in sight.
 
 ## What's checked as it runs
-`trials` panics if any of its tamperings of up to three wheels is misread. It's proved that the
+`trials` panics if any of its tamperings within the limit is misread. It's proved that the
 check lets no such table pass, and a test hands it misread trials and expects the panic.
+
+The build works out the weights for each four wheels, and which fours to try under each set of
+covers. It stops unless they pass the tests that the proofs rely on.
