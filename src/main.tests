@@ -151,6 +151,7 @@ fn expected_verdict(date: time.Date, day: Day, nudges: FewNudges, covers: [Wheel
 
 test "read tells what crank was asked to do" (day: Day, nudges: FewNudges, covers: FewCovers)
     with scenarios {
+  set_time_limit(120s)  // It runs both commands again for each cover that it adds.
   date = time.Date.from_day_number(day - 719_162)
   var command = "crank {date}"
   for (wheel, teeth) in nudges {
