@@ -1,7 +1,10 @@
 # Notes
 
 ## Open questions about the spec
-None.
+- What should `set` say of a covered wheel? Its ticket gives each named wheel a line such as "Venus
+  moved 10 teeth back, from 37 to 27.", and doesn't mention covers. That line, or "was already at",
+  would give a covered wheel away, against rule 10. So for now the wheel is set and stays covered,
+  and its line is always "Venus is covered, so its move isn't shown."
 
 ## Rules that must always hold
 With C wheels covered, the limit is (6 − C) / 2 nudged wheels in sight, rounded down. With seven or
@@ -27,6 +30,9 @@ more covered, nothing is within it.
 10. Nothing that's printed while a wheel is covered depends on where that wheel stands.
 11. "It takes 4 wheels to fool it" gives the fewest wheels in sight that could, counted from an
     untouched orrery. For 0 to 6 covered, that's 4, 4, 3, 3, 2, 2 and 1.
+12. After `set`, each wheel that I named is on the tooth that I gave it. No other wheel has moved,
+    and the game's date is as it was.
+13. Setting a wheel leaves the game just as nudging it to that tooth would.
 
 ## Other rules that a user would notice
 - How far a wheel moved is the shorter way round, and forward on a tie. A whole turn is no nudge,
@@ -38,8 +44,14 @@ more covered, nothing is within it.
 - In `play`, `read` leaves the wheels where they are. `repair` uncovers all ten and moves them to
   the date that was read, even a wrong one, which is then the game's date. If it reads no date, it
   prints the verdict and changes nothing.
-- In `play`, a covered wheel keeps its position and can still be nudged. Covering or uncovering it
-  twice is harmless, and `crank` uncovers every wheel. `mars=x` is only for the `crank` command.
+- In `play`, a covered wheel keeps its position and can still be nudged or set. Covering or
+  uncovering it twice is harmless, and `crank` uncovers every wheel. `mars=x` is only for the
+  `crank` command, and `mars=41` is only for the game's `set`.
+- `set` replies as `show` does, and adds a line for each wheel that was named, in wheel order. The
+  distance is from where the wheel stood just before that order, not from where it belongs.
+- `set` takes the numbers that the `read` command takes for that wheel, even `+5` or `007`, but not
+  `x`. If a wheel is named twice, its last tooth counts and it gets one line, but a bad tooth is a
+  mistake even if a good one follows.
 - While a wheel is covered, the picture has no planet or `()` for it, its key has `x`, and the line
   under the picture counts only the nudged wheels in sight.
 - With too few wheels, `explain` and `read --explain` give that verdict once, and no table. The
