@@ -34,6 +34,8 @@ test "crank refuses a bad date or nudge" with scenarios {
       == refusal(`"2027-02-29" isn't a date from 0001-01-01 to 9999-12-31`)
     expect run_command("crank 2027-02-28 mars")
       == refusal(`"mars" isn't a nudge, such as mars+3 or venus-10`)
+    expect run_command("crank 1969-07-20 mars=41")
+      == refusal(`"mars=41" isn't a nudge, such as mars+3 or venus-10`)
     expect run_command("crank 2027-02-28 moon+1") == refusal(
       `there's no wheel called "moon", only mercury, venus, earth, mars, ceres, `
         + "jupiter, saturn, uranus, neptune, pluto"
@@ -560,6 +562,28 @@ test "a line that names an unknown wheel covers and uncovers nothing" with scena
   })
 }
 
+test "a set with a mistake anywhere in it moves no wheel" with scenarios {
+  with_tool(() => {
+    stdout = run_command("play", input: "show\n").stdout
+    no_such_tooth = "Mars's position has to be from 0 to 46"
+    for (line, complaint) in [
+      ("set venus=27 mars=47", no_such_tooth),
+      ("set venus=27 mars=-1", no_such_tooth),
+      ("set mars=47 mars=41", no_such_tooth),
+      ("set venus=27 vulcan=3", `there's no wheel called "vulcan"`),
+      ("set venus=27 mars+3", `"mars+3" isn't a wheel and a tooth, such as mars=41`),
+      ("set venus=27 mars", `"mars" isn't a wheel and a tooth`),
+      ("set venus=27 mars=x", `"mars=x" isn't a wheel and a tooth`),
+      ("set mars=", `"mars=" isn't a wheel and a tooth`),
+      ("set", "try crank DATE, nudge mars+3, set mars=41, "),
+    ] {
+      played = run_command("play", input: "{line}\nshow\n")
+      expect played.exit_code == 0 and played.stdout == stdout
+      expect played.stderr.starts_with("orrery: {complaint}")
+    }
+  })
+}
+
 test "play reports a date that doesn't exist, and keeps its own" with scenarios {
   with_tool(() => {
     stdout = """
@@ -599,7 +623,7 @@ test "help, and the reply to an unknown order, both name the game's orders" with
   with_tool(() => {
     played = run_command("play", input: "help\ndance\n")
     for order in [
-      "crank", "nudge", "cover", "uncover", "read", "explain", "repair", "show", "quit",
+      "crank", "nudge", "set", "cover", "uncover", "read", "explain", "repair", "show", "quit",
     ] {
       expect played.stdout.lines().any(line => line.starts_with(order))
       expect played.stderr.contains(order)

@@ -5,7 +5,7 @@ import ./calendar
 import ./picture
 import ./reader { Reading }
 import ./report
-import ./wheels { Day, Orrery, Wheel }
+import ./wheels { Day, Orrery, Placement, Wheel }
 import ./words { Order }
 
 // `day` is the player's secret. It's used to judge a reading, and the reader never gets it.
@@ -18,6 +18,7 @@ pub const greeting = "Try \"nudge mars+3 venus-10\" and then \"read\", or ask fo
 const help = """
   crank 1969-07-20       uncover every wheel, and turn it to a date
   nudge mars+3 venus-10  move single wheels by some teeth
+  set mars=41 venus=27   turn single wheels straight to a tooth
   cover venus pluto      hide wheels, at one spare each, where a nudge costs two
   uncover venus          bring them back into sight
   read                   hand it back, to find the date and the culprits
@@ -36,6 +37,7 @@ pub fn Session.obey(edit self, order: Order) -> Text? {
   claim match order {
     :crank(day) => @day == day and @orrery == Orrery.cranked_to(day)
     :nudge(nudges) => @day == old @day and @orrery == (old @orrery).after(nudges)
+    :set(_) => @day == old @day
     :cover(wheels) => @day == old @day and is_after_covering(@orrery, old @orrery, wheels, true)
     :uncover(wheels) => @day == old @day and is_after_covering(@orrery, old @orrery, wheels, false)
     :repair => match reader.read((old @orrery).sight()) {
@@ -47,7 +49,7 @@ pub fn Session.obey(edit self, order: Order) -> Text? {
 
   claim @has_color == old @has_color
   claim match order {
-    :crank(_) | :nudge(_) | :cover(_) | :uncover(_) | :show => result == @view()
+    :crank(_) | :nudge(_) | :set(_) | :cover(_) | :uncover(_) | :show => result == @view()
     :read => result == @hand_back()
     :explain => result == @explanation()
     :help => result == help
@@ -89,6 +91,7 @@ pub fn Session.obey(edit self, order: Order) -> Text? {
       @orrery = @orrery.after(nudges)
       @view()
     }
+    :set(placements) => @set(placements)
     :cover(wheels) => @set_covered(wheels, true)
     :uncover(wheels) => @set_covered(wheels, false)
     :read => @hand_back()
@@ -118,6 +121,11 @@ pub fn Session.view(self) -> Text {
 fn Session.crank(edit self, day: Day) -> Text {
   @day = day
   @orrery = Orrery.cranked_to(day)
+  @view()
+}
+
+fn Session.set(edit self, placements: [Placement]) -> Text {
+  @orrery.set(placements)
   @view()
 }
 

@@ -11,6 +11,14 @@ test "nudges add up, and cranking clears them" {
   expect session.enter("crank 2000-01-01").contains("2000-01-01, with 0 wheels nudged")
 }
 
+test "set leaves the game as nudging to those teeth does, and the last tooth counts" {
+  var set = Session(), nudged = Session()
+  _ = set.enter("set mars=41 venus=0 pluto=20 Venus=27")
+  _ = nudged.enter("nudge mars+3 venus-10")
+  expect set.orrery.positions == [21, 27, 32, 41, 20, 45, 52, 23, 51, 20]
+  expect set == nudged
+}
+
 test "read leaves the wheels alone, and repair puts them right" {
   var session = Session()
   _ = session.enter("nudge mars+3 venus-1 pluto+30")

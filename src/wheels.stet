@@ -96,6 +96,14 @@ pub fn Orrery.after(self, nudges: [Nudge]) -> Orrery {
   nudged
 }
 
+// A wheel, and the tooth to put it on.
+pub data Placement { wheel: Wheel, tooth: Int } where 0 <= tooth < wheel.teeth
+
+// Turns each wheel straight to its tooth. If a wheel comes twice, its last tooth counts.
+pub fn Orrery.set(edit self, placements: [Placement]) {
+  for placement in placements { @positions[Int(placement.wheel)] = u8(placement.tooth) }
+}
+
 // Covers these wheels, or uncovers them.
 pub fn Orrery.set_covered(edit self, wheels: [Wheel], is_covered: Bool) {
   claim @positions == old @positions

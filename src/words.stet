@@ -1,11 +1,12 @@
 // Reads what the user types. The words are checked here, and nowhere else.
 import ./calendar
-import ./wheels { Day, Nudge, Sight, Wheel, wheel_count }
+import ./wheels { Day, Nudge, Placement, Sight, Wheel, wheel_count }
 
 // A line of the game.
 pub type Order =
   | crank(Day)
   | nudge(List<Nudge>)
+  | set(List<Placement>)
   | cover(List<Wheel>)
   | uncover(List<Wheel>)
   | read
@@ -22,6 +23,7 @@ pub type Mistake =
   | bad_order
   | bad_date(Text)
   | bad_nudge(Text)
+  | bad_placement(Text)
   | unknown_wheel(Text)
   | bad_position(Text)
   | wrong_position_count(Int)
@@ -29,10 +31,11 @@ pub type Mistake =
 
 pub fn Mistake.message(self) -> Text {
   match self {
-    :bad_order => "try crank DATE, nudge mars+3, cover venus, uncover venus, "
+    :bad_order => "try crank DATE, nudge mars+3, set mars=41, cover venus, uncover venus, "
       + "read, explain, repair, show, help or quit"
     :bad_date(word) => "\"{word}\" isn't a date from 0001-01-01 to 9999-12-31"
     :bad_nudge(word) => "\"{word}\" isn't a nudge, such as mars+3 or venus-10"
+    :bad_placement(word) => "\"{word}\" isn't a wheel and a tooth, such as mars=41"
     :unknown_wheel(word) => {
       "there's no wheel called \"{word}\", only {Wheel.all.map(wheel => wheel.name).join(", ")}"
     }
@@ -55,6 +58,15 @@ pub fn parse_nudge(word: Str) -> Nudge {
   sign_at = word.find_in(signs) else fail Mistake.bad_nudge(word)
   teeth = word[sign_at..].to_int() else fail Mistake.bad_nudge(word)
   Nudge { wheel: parse_wheel(word[..sign_at]), teeth }
+}
+
+// Reads a wheel's name and one of its teeth, such as mars=41.
+fn parse_placement(word: Str) -> Placement {
+  (name, some(number)) = word.cut('=') else fail Mistake.bad_placement(word)
+  tooth = number.to_int() else fail Mistake.bad_placement(word)
+  wheel = parse_wheel(name)
+  if not (0 <= tooth < wheel.teeth) { fail Mistake.no_such_tooth(wheel) }
+  Placement { wheel, tooth }
 }
 
 // Reads a nudge, or a cover such as venus=x.
@@ -94,6 +106,7 @@ pub fn parse_order(line: Str) -> Order {
   match parts {
     ["crank", date] => :crank(parse_day(date))
     ["nudge", _, ..] => :nudge(parts[1..].map(word => parse_nudge(word)))
+    ["set", _, ..] => :set(parts[1..].map(word => parse_placement(word)))
     ["cover", _, ..] => :cover(parts[1..].map(name => parse_wheel(name)))
     ["uncover", _, ..] => :uncover(parts[1..].map(name => parse_wheel(name)))
     ["read"] => :read
@@ -110,7 +123,7 @@ test "an order may have any case and spacing, but no words too many or too few" 
   expect parse_order("  Crank\t0001-01-02 ") == :crank(1)
   expect parse_order("Cover VENUS pluto") == :cover([:venus, :pluto])
   expect parse_order(
-    each("", "crank", "nudge", "cover", "uncover", "read it", "dance")
+    each("", "crank", "nudge", "set", "cover", "uncover", "read it", "dance")
   ) fails :bad_order
 }
 
@@ -121,6 +134,34 @@ test "a nudge is a wheel and a signed number" {
 
   word = each("", "mars", "mars3", "mars+", "mars+-3", "mars+1.5", "mars+9223372036854775808")
   expect parse_nudge(word) fails :bad_nudge(_)
+}
+
+test "a placement is a wheel, = and a number" {
+  expect parse_placement("Mars=41") == Placement { wheel: :mars, tooth: 41 }
+  expect parse_placement("vulcan=3") fails :unknown_wheel("vulcan")
+  expect parse_placement("=3") fails :unknown_wheel("")
+  expect parse_placement(each("mars=47", "mars=-1")) fails :no_such_tooth(:mars)
+
+  word = each("mars", "mars+3", "mars=", "mars=x", "mars==3", "mars=3=4", "mars=1.5", "41")
+  expect parse_placement(word) fails :bad_placement(_)
+}
+
+test "a placement takes just the teeth that the read command takes" {
+  odd = ["+5", "007", "-0", "x", "", "1e1", "256", "99999999999999999999"]
+  for number in List.filled_by(72, at => "{at - 2}") + odd.map(word => Text(word)) {
+    for at, wheel in Wheel.all {
+      var shown: [Int?; wheel_count] = [none; wheel_count]
+      read: Int? = {
+        shown[at] = parse_position(number)
+        parse_positions(shown).position(wheel)
+      } catch _ {
+        none
+      }
+
+      placed: Int? = parse_placement("{wheel.name}={number}").tooth catch _ { none }
+      expect placed == read
+    }
+  }
 }
 
 test "a change is a nudge, or a wheel and =x" {
