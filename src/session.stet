@@ -49,7 +49,13 @@ pub fn Session.obey(edit self, order: Order) -> Text? {
 
   claim @has_color == old @has_color
   claim match order {
-    :crank(_) | :nudge(_) | :set(_) | :cover(_) | :uncover(_) | :show => result == @view()
+    :crank(_) | :nudge(_) | :cover(_) | :uncover(_) | :show => result == @view()
+    :set(placements) => result
+      == @view() + report.moves(
+        (old @orrery).sight(),
+        @orrery.sight(),
+        placements.map(placement => placement.wheel),
+      )
     :read => result == @hand_back()
     :explain => result == @explanation()
     :help => result == help
@@ -125,8 +131,9 @@ fn Session.crank(edit self, day: Day) -> Text {
 }
 
 fn Session.set(edit self, placements: [Placement]) -> Text {
+  before = @orrery.sight()
   @orrery.set(placements)
-  @view()
+  @view() + report.moves(before, @orrery.sight(), placements.map(placement => placement.wheel))
 }
 
 fn Session.set_covered(edit self, wheels: [Wheel], is_covered: Bool) -> Text {

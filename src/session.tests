@@ -19,6 +19,71 @@ test "set leaves the game as nudging to those teeth does, and the last tooth cou
   expect set == nudged
 }
 
+// Turns the wheel a tooth at a time, both ways at once, until one of them gets there. Returns that
+// nudge, and the line that `set` should give for it.
+fn walk(wheel: Wheel, from: Int, to: Int) -> (Nudge, Text) {
+  var steps = 0, ahead = from, behind = from
+  while ahead != to and behind != to {
+    steps += 1
+    ahead = if ahead == wheel.teeth - 1 { 0 } else { ahead + 1 }
+    behind = if behind == 0 { wheel.teeth - 1 } else { behind - 1 }
+  }
+
+  nudge = Nudge { wheel, teeth: if ahead == to { steps } else { -steps } }
+  if steps == 0 { return (nudge, "{wheel.title} was already at {to}.") }
+
+  distance = if steps == 1 { "1 tooth" } else { "{steps} teeth" }
+  direction = if ahead == to { "forward" } else { "back" }
+  (nudge, "{wheel.title} moved {distance} {direction}, from {from} to {to}.")
+}
+
+test "set words each move from any tooth to any other" {
+  for wheel in Wheel.all {
+    var before = Orrery.cranked_to(0), after = Orrery.cranked_to(0)
+    for from in 0..wheel.teeth {
+      for to in 0..wheel.teeth {
+        before.set([Placement { wheel, tooth: from }])
+        after.set([Placement { wheel, tooth: to }])
+        expect report.moves(before.sight(), after.sight(), [wheel]) == "\n{walk(wheel, from, to).1}"
+      }
+    }
+  }
+}
+
+test "set nudges each wheel to its last tooth, and then says how far that was" (
+  start: Session,
+  first: Placement,
+  rest: List<Placement>,
+) {
+  var set = copy start
+  if each(false, true) { set.orrery = with_covers(set.orrery, 0) }
+  var nudged = copy set, nudges = List<Nudge>(), lines = ""
+
+  placements = [first] + rest
+  for wheel in Wheel.all {
+    last = placements.last_where(placement => placement.wheel == wheel) else continue
+    (nudge, line) = walk(wheel, set.orrery.position(wheel), last.tooth)
+    nudges.push(nudge)
+    covered_line = "{wheel.title} is covered, so its move isn't shown."
+    lines.add("\n{if set.orrery.is_covered(wheel) { covered_line } else { line }}")
+  }
+
+  view = nudged.obey(:nudge(nudges)) else ""
+  typed = placements.map(placement => "{placement.wheel.title}={placement.tooth}").join(" ")
+  expect set.enter("set {typed}") == view + lines
+  expect set == nudged
+}
+
+// Venus belongs at 37. No guess at its tooth can be told from another, not even the right one.
+test "set moves a covered wheel, but doesn't say where it stood or stands" {
+  var session = Session()
+  view = session.enter("cover venus")
+  _ = session.enter("nudge venus+{each(0, 5)}")
+  tooth = each(0, 27, 37, 42)
+  expect session.enter("set venus={tooth}") == "{view}\nVenus is covered, so its move isn't shown."
+  expect session.enter("uncover venus").contains("Venus   {"{tooth}".pad_start(2)} of 43")
+}
+
 test "read leaves the wheels alone, and repair puts them right" {
   var session = Session()
   _ = session.enter("nudge mars+3 venus-1 pluto+30")
@@ -136,7 +201,8 @@ test "no reply depends on where a covered wheel stands" (
   var sly = copy honest
   sly.orrery = sly.orrery.after(secret)
 
-  for next in [:read, :explain, order, :repair] {
+  reset = secret.map(nudge => Placement { wheel: nudge.wheel, tooth: 0 })
+  for next in [:read, :explain, each(order, :set(reset)), :repair] {
     if next is :uncover(wheels) and secret.any(nudge => wheels.has(nudge.wheel)) { return }
     expect sly.obey(next) == honest.obey(next)
   }

@@ -216,7 +216,15 @@ pub fn Sight.offset(self, wheel: Wheel, day: Day) -> Int {
   claim (result != 0) == @is_against(wheel, day)
 
   tooth = @position(wheel) else return 0
-  gap = tooth - day % wheel.teeth
-  ahead = if gap < 0 { gap + wheel.teeth } else { gap }
-  if 2 * ahead > wheel.teeth { ahead - wheel.teeth } else { ahead }
+  wheel.shorter_turn(day % wheel.teeth, tooth)
+}
+
+// How many teeth the wheel turns from one tooth to another, by the shorter way and forward on a
+// tie. It's negative if that's back.
+pub fn Wheel.shorter_turn(self, from: Int, to: Int) -> Int {
+  require 0 <= from < @teeth, 0 <= to < @teeth
+
+  gap = to - from
+  ahead = if gap < 0 { gap + @teeth } else { gap }
+  if 2 * ahead > @teeth { ahead - @teeth } else { ahead }
 }
