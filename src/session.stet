@@ -5,7 +5,7 @@ import ./calendar
 import ./picture
 import ./reader { Reading }
 import ./report
-import ./wheels { Day, Orrery, Placement, Wheel }
+import ./wheels { Day, Nudge, Orrery, Placement, Wheel, last_tooth, total_turn }
 import ./words { Order }
 
 // `day` is the player's secret. It's used to judge a reading, and the reader never gets it.
@@ -37,7 +37,7 @@ pub fn Session.obey(edit self, order: Order) -> Text? {
   claim match order {
     :crank(day) => @day == day and @orrery == Orrery.cranked_to(day)
     :nudge(nudges) => @day == old @day and @orrery == (old @orrery).after(nudges)
-    :set(_) => @day == old @day
+    :set(placements) => @day == old @day and is_after_setting(@orrery, old @orrery, placements)
     :cover(wheels) => @day == old @day and is_after_covering(@orrery, old @orrery, wheels, true)
     :uncover(wheels) => @day == old @day and is_after_covering(@orrery, old @orrery, wheels, false)
     :repair => match reader.read((old @orrery).sight()) {
@@ -109,11 +109,34 @@ pub fn Session.obey(edit self, order: Order) -> Text? {
   }
 }
 
+// Each wheel that was named is on its last tooth, no other has moved, and no cover has changed.
+spec fn is_after_setting(now: Orrery, before: Orrery, placements: [Placement]) -> Bool {
+  now.covered == before.covered and every wheel: Wheel {
+    now.position(wheel) == (last_tooth(placements, wheel) else before.position(wheel))
+  }
+}
+
 // No wheel has moved, and only these have been covered or uncovered.
 spec fn is_after_covering(now: Orrery, before: Orrery, wheels: [Wheel], is_covered: Bool) -> Bool {
   now.positions == before.positions and every wheel: Wheel {
     now.is_covered(wheel) == if wheels.has(wheel) { is_covered } else { before.is_covered(wheel) }
   }
+}
+
+// Any nudges that take the named wheels to their teeth, and the others nowhere, leave the very
+// same game as `set` does.
+pub fn setting_is_nudging(game: Session, placements: List<Placement>, nudges: List<Nudge>) -> Bool {
+  proved require every wheel: Wheel {
+    (game.orrery.position(wheel) + total_turn(nudges, wheel)).floor_mod(wheel.teeth)
+      == (last_tooth(placements, wheel) else game.orrery.position(wheel))
+  }
+
+  claim result
+
+  var set = copy game, nudged = copy game
+  _ = set.obey(:set(placements))
+  _ = nudged.obey(:nudge(nudges))
+  set == nudged
 }
 
 pub fn Session.view(self) -> Text {

@@ -99,9 +99,32 @@ pub fn Orrery.after(self, nudges: [Nudge]) -> Orrery {
 // A wheel, and the tooth to put it on.
 pub data Placement { wheel: Wheel, tooth: Int } where 0 <= tooth < wheel.teeth
 
+// The last tooth that these placements give the wheel, or none if they don't name it.
+pub spec fn last_tooth(placements: [Placement], wheel: Wheel) -> Int? {
+  last = placements.last() else return none
+  if last.wheel == wheel {
+    last.tooth
+  } else {
+    last_tooth(placements[..placements.size - 1], wheel)
+  }
+}
+
 // Turns each wheel straight to its tooth. If a wheel comes twice, its last tooth counts.
 pub fn Orrery.set(edit self, placements: [Placement]) {
-  for placement in placements { @positions[Int(placement.wheel)] = u8(placement.tooth) }
+  claim every wheel: Wheel {
+    @position(wheel) == (last_tooth(placements, wheel) else (old self).position(wheel))
+  }
+
+  claim @covered == old @covered
+  claim never panics
+
+  for done, placement in placements {
+    invariant every wheel: Wheel {
+      @position(wheel) == (last_tooth(placements[..done], wheel) else (old self).position(wheel))
+    }
+
+    @positions[Int(placement.wheel)] = u8(placement.tooth)
+  }
 }
 
 // Covers these wheels, or uncovers them.
@@ -223,6 +246,8 @@ pub fn Sight.offset(self, wheel: Wheel, day: Day) -> Int {
 // tie. It's negative if that's back.
 pub fn Wheel.shorter_turn(self, from: Int, to: Int) -> Int {
   require 0 <= from < @teeth, 0 <= to < @teeth
+  claim (from + result).floor_mod(@teeth) == to
+  claim -@teeth < 2 * result <= @teeth
 
   gap = to - from
   ahead = if gap < 0 { gap + @teeth } else { gap }
