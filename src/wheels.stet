@@ -118,13 +118,7 @@ pub fn Orrery.set(edit self, placements: [Placement]) {
   claim @covered == old @covered
   claim never panics
 
-  for done, placement in placements {
-    invariant every wheel: Wheel {
-      @position(wheel) == (last_tooth(placements[..done], wheel) else (old self).position(wheel))
-    }
-
-    @positions[Int(placement.wheel)] = u8(placement.tooth)
-  }
+  for placement in placements { @positions[Int(placement.wheel)] = u8(placement.tooth) }
 }
 
 // Covers these wheels, or uncovers them.
