@@ -31,6 +31,13 @@ done
 cmp first second
 awk '{ exit !($3 == 0 && $5 > 0) }' first
 
+# A line of the game has no limit, so `set` may name a wheel any number of times.
+awk 'BEGIN { printf "set"; for (i = 0; i < 1000000; i++) printf " pluto=%d", i % 67; print "" }' \
+  | "$PROGRAM" play > game
+expect_equal "$(tail -n 2 game)" \
+'Cranked to 1969-07-20, with 1 wheel nudged.
+Pluto moved 4 teeth forward, from 20 to 24.'
+
 # Output that a full disk lost is reported, even when no date fits.
 status=0
 "$PROGRAM" read --explain 21 27 32 41 20 45 0 23 51 21 > /dev/full 2> complaint || status=$?
