@@ -8,10 +8,20 @@ recovers the date and says which wheels you moved, and how far.
     stet build -o tmp/orrery
     tmp/orrery play
 
-`play` draws the orrery, and takes `crank 2027-01-06`, `nudge mars+3 venus-10`, `cover venus pluto`,
-`uncover venus`, `read`, `explain`, `repair`, `show`, `help` and `quit`. It needs a font with
-braille characters. If you fool it, `read` and `repair` both say so, and name the true date. After a
-repair, the wrong date is the game's.
+`play` draws the orrery, and takes `crank 2027-01-06`, `nudge mars+3 venus-10`, `set mars=41`,
+`cover venus pluto`, `uncover venus`, `read`, `explain`, `repair`, `show`, `help` and `quit`. It
+needs a font with braille characters. If you fool it, `read` and `repair` both say so, and name the
+true date. After a repair, the wrong date is the game's.
+
+`set` turns wheels straight to the teeth that you want, such as a rival date's, and does the
+subtraction for you. Under the picture, `set mars=41 venus=27 pluto=20` adds:
+
+    Venus moved 10 teeth back, from 37 to 27.
+    Mars moved 3 teeth forward, from 38 to 41.
+    Pluto was already at 20.
+
+A covered wheel can be set too, but its line doesn't give it away: "Venus is covered, so its move
+isn't shown."
 
 The two halves also run apart, so you can see that nothing but the positions gets through:
 
@@ -102,9 +112,12 @@ The commands and the game:
 - A command that runs to its end has written out all that it printed, or else its result is 101.
 - The verdict's words begin with the date of the reading, and say where each covered wheel belongs.
   With no date, they begin with "Too few wheels" if under four are in sight, or else "No date fits".
-- In the game, only `crank`, `nudge`, `cover`, `uncover` and `repair` change anything, and only the
-  first and last of those can change the game's date. Within the limit, `repair` keeps that date,
-  and uncovers every wheel and puts it right. A `repair` that reads no date changes nothing.
+- In the game, only `crank`, `nudge`, `set`, `cover`, `uncover` and `repair` change anything, and
+  only the first and last of those can change the game's date. Within the limit, `repair` keeps that
+  date, and uncovers every wheel and puts it right. A `repair` that reads no date changes nothing.
+- After `set`, each wheel that was named is on the last tooth that it was given, covered or not. No
+  other wheel has moved, and no cover has changed. The game is just as any nudges to those teeth
+  would leave it.
 - No reply in the game depends on where a covered wheel stands, whatever orders are given, until
   that wheel is uncovered.
 - The reply to `repair` ends with "You fooled it!" and the date from just before, when and only when
@@ -117,12 +130,14 @@ The commands and the game:
 The proofs start once the user's words have become dates, numbers, nudges and orders. Apart from
 what's said above of the verdict and the game's replies, they stop at the values that get printed.
 So these rest on tests:
-- Reading the command line, the words for a nudge, a cover or a position, and the game's lines, and
-  passing on the exit code.
+- Reading the command line, the words for a nudge, a cover, a position or a tooth to set, and the
+  game's lines, and passing on the exit code.
 - What each command prints, including the lines that name the culprits. A test runs `crank` and then
   `read` on generated dates, nudges and covers, and compares the whole output with a model's.
 - The wording of `explain`. Tests read the printed table back, and check each row against the
   wheels, and its winner against the verdict.
+- The lines that `set` adds. A test words every move from one tooth to another, and compares it with
+  a model that counts a tooth at a time. Another checks whole replies, on generated games.
 - The picture, the game's other replies, and the wording of the table from `trials`.
 - That the fewest nudges in the table above are enough to fool it, and that the game says that
   number. A test does it under every set of up to six covers.
