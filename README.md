@@ -81,13 +81,16 @@ for another day up to about once in 2,000 tries. Can you fool it on purpose, wit
 Here's a hint: Mercury, Venus and Earth all come back to the same place every 41 × 43 × 45 days.
 
 ## What's proved
+These rules are about the answers that it works out. Reading what you type is only tested, and so is
+printing those answers, except where a rule gives the words.
+
 The spec's promises, which src/promise.stet states in its terms:
 - An untouched orrery reads back its day, and blames no wheel.
 - Crank to any day, and make any nudges and covers such that twice the moved wheels in sight, plus
   the covered ones, come to six or less. The reading is that day, with exactly those moved wheels,
   and how far each moved by the shorter way.
-- The reader finds no day when, and only when, every day would cost more than those six spares. A
-  day that it names has four wheels or more in sight, and fits within the limit.
+- The reader names a day when, and only when, four wheels or more are in sight and that day fits
+  them within the limit.
 - The same positions in sight always get the same reading, wherever the covered wheels stand.
 - It's never fooled by fewer nudges than the table above gives.
 
@@ -100,20 +103,21 @@ The machine and the reader:
   where it is.
 - A reading always ends, never panics, and puts at most ten days to the wheels' vote. The compiler
   also checks that the reader uses no clock, file, input or random numbers.
-- In the vote that `explain` shows, each row's day is the one that its four wheels point to, and its
+- In the vote behind `explain`, each row's day is the one that its four wheels point to, and its
   votes are the wheels in sight that agree. A day has enough votes in some row exactly if the
   reader names it.
 
 The commands and the game:
-- The calendar runs from 0001-01-01 to 9999-12-31, a day at a time. Every day has a date that can be
-  typed, and prints as the date that was typed.
+- The calendar runs from 0001-01-01 to 9999-12-31, a day at a time. Every date in it can be typed,
+  and prints just as it was typed.
 - Ten positions are accepted exactly if each is a cover or one of its wheel's teeth. Given those,
-  the `read` command's result is 1 if it reads no date, and otherwise 0.
-- A command that runs to its end has written out all that it printed, or else its result is 101.
-- The verdict's words begin with the date of the reading, and say where each covered wheel belongs.
-  With no date, they begin with "Too few wheels" if under four are in sight, or else "No date fits".
+  the `read` command chooses exit code 1 if it reads no date, and otherwise 0.
+- A command that runs to its end has written out all that it printed, or else exits with 101.
+- The verdict on a reading begins with its date, and says where each covered wheel belongs. With no
+  date, it begins with "Too few wheels" if under four are in sight, or else "No date fits". That
+  `read` prints the verdict on the right reading is only tested.
 - In the game, only `crank`, `nudge`, `set`, `cover`, `uncover` and `repair` change anything, and
-  only the first and last of those can change the game's date. Within the limit, `repair` keeps that
+  only `crank` and `repair` can change the game's date. Within the limit, `repair` keeps that
   date, and uncovers every wheel and puts it right. A `repair` that reads no date changes nothing.
 - After `set`, each wheel that was named is on the last tooth that it was given, covered or not. No
   other wheel has moved, and no cover has changed. The game is just as any nudges to those teeth
@@ -122,27 +126,25 @@ The commands and the game:
   that wheel is uncovered.
 - The reply to `repair` ends with "You fooled it!" and the date from just before, when and only when
   it changes the game's date. The rest of it is just what `show` would then give, or the verdict.
-- Every trial that `trials` counts is a new tampering whose wheels were put to the reader. It's
-  scored as exact, no date or fooled by comparing that answer with the record of what was done. The
-  table is made from those scores.
+- Every trial that `trials` counts was really put to the reader. It's scored as exact, no date or
+  fooled by comparing the reader's answer with the record of what was done.
 
 ## What's only tested
-The proofs start once the user's words have become dates, numbers, nudges and orders. Apart from
-what's said above of the verdict and the game's replies, they stop at the values that get printed.
-So these rest on tests:
 - Reading the command line, the words for a nudge, a cover, a position or a tooth to set, and the
   game's lines, and passing on the exit code.
 - What each command prints, including the lines that name the culprits. A test runs `crank` and then
   `read` on generated dates, nudges and covers, and compares the whole output with a model's.
-- The wording of `explain`. Tests read the printed table back, and check each row against the
-  wheels, and its winner against the verdict.
+- That the table from `explain` shows the vote's own dates and counts. Tests read the printed table
+  back, and check each row against the wheels, and its winner against the verdict.
 - The lines that `set` adds. A test words every move from one tooth to another, and compares it with
   a model that counts a tooth at a time. Another checks whole replies, on generated games.
-- The picture, the game's other replies, and the wording of the table from `trials`.
+- The picture and the game's other replies, including whether `read` says "It's right" or "You
+  fooled it!".
+- That the table from `trials` shows each score, and in the right column.
 - That the fewest nudges in the table above are enough to fool it, and that the game says that
   number. A test does it under every set of up to six covers.
-- How `trials` draws its covers and tamperings and records them, that it runs as many as you asked
-  for, and that an old seed gives its old table.
+- That `trials` draws each trial's day, covers and nudges afresh and records them truly, that it
+  runs as many as you asked for, and that an old seed gives its old table.
 - That the calendar needs four wheels, which is why six count as spare.
 - The speed, and so that no other part of a reading searches the calendar. A script gives 100,000
   trials five seconds, for each number of covers.
