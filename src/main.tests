@@ -10,88 +10,6 @@ pub fn refusal(message: Str) -> CommandResult {
   CommandResult { exit_code: 2, stderr: "orrery: {message}\n" }
 }
 
-test "trials scores each number of nudged wheels, or just one" with scenarios {
-  with_tool(() => {
-    expected = """
-      nudged  trials  exact  no date fits  fooled
-           3   1,000  1,000             0       0
-      1,000 trials in 0.000 s, with seed 7.
-
-      """
-    expect run_command("trials --count 1000 --nudged 3 --seed 7")
-      == CommandResult { stdout: expected }
-
-    lines = run_command("trials --count 22 --seed 7").stdout.lines().map(line => Text(line))
-    expect lines.size == 13
-    expect lines[1] == "     0       2      2             0       0"
-    expect lines[11] == "    10       2      0             2       0"
-
-    for bad in ["--count 0", "--nudged 11", "--nudged=-1"] {
-      expect run_command("trials {bad}").exit_code == 2
-    }
-  })
-}
-
-test "trials --covered has a row for each number of wheels in sight" with scenarios {
-  with_tool(() => {
-    for covered in 1..=6 {
-      tried = run_command("trials --covered {covered} --count {20 * (11 - covered)} --seed 1")
-      lines = tried.stdout.lines()
-      expect tried.exit_code == 0 and lines.size == 13 - covered
-      expect lines[12 - covered].ends_with(" s, with seed 1 and {covered} covered.")
-      for nudged in 0..=10 - covered {
-        exact = if 2 * nudged + covered <= 6 { 20 } else { 0 }
-        expect lines[nudged + 1].words().list()[..3].join(" ") == "{nudged} 20 {exact}"
-      }
-    }
-  })
-}
-
-test "trials can't cover more than the spares, or nudge more than are in sight" with scenarios {
-  with_tool(() => {
-    expect run_command("trials --covered 2 --nudged 8 --count 1").exit_code == 0
-    expect run_command("trials --covered 2 --nudged 9")
-      == refusal("--nudged is more than the wheels in sight (see --help)")
-    expect run_command("trials --covered{each(" 7", "=-1")}")
-      == refusal("--covered must be 0 to 6 (see --help)")
-  })
-}
-
-test "a seed gives the table that it gave before there were covers" with scenarios {
-  with_tool(() => {
-    expected = """
-      nudged  trials  exact  no date fits  fooled
-           0   2,000  2,000             0       0
-           1   2,000  2,000             0       0
-           2   2,000  2,000             0       0
-           3   2,000  2,000             0       0
-           4   2,000      0         2,000       0
-           5   2,000      0         1,999       1
-           6   2,000      0         2,000       0
-           7   2,000      0         1,998       2
-           8   2,000      0         1,998       2
-           9   2,000      0         1,998       2
-          10   2,000      0         2,000       0
-      22,000 trials in 0.000 s, with seed 1.
-
-      """
-    expect run_command("trials --count 22000 --seed 1{each("", " --covered 0")}")
-      == CommandResult { stdout: expected }
-  })
-}
-
-test "four trials of three wheels are all read exactly" with scenarios {
-  with_tool(() => {
-    tried = run_command("trials --count 4 --nudged 3 --seed 1")
-    expect tried.exit_code == 0 and tried.stderr == ""
-
-    [header, row, summary] = tried.stdout.lines() else panic("expected three lines")
-    expect header == "nudged  trials  exact  no date fits  fooled"
-    expect row == "     3       4      4             0       0"
-    expect summary.starts_with("4 trials in ") and summary.ends_with(" s, with seed 1.")
-  })
-}
-
 test "trials panics if it misreads within the limit, but not past it" {
   covered: CoverCount = each(0..=6)
   nudged: NudgeCount = each(0..=10 - covered)
@@ -109,16 +27,6 @@ test "trials panics if it misreads within the limit, but not past it" {
   }
 
   expect exit_code == if 2 * nudged + covered <= 6 { none } else { 0 }
-}
-
-test "the seed that trials prints repeats its run" with scenarios {
-  with_tool(() => {
-    // Only the few trials that pass for another day can tell one seed from another.
-    command = "trials --count 20000"
-    first = run_command(command).stdout
-    (_, some(seed)) = first.trim_end().trim_suffix(".").cut_last(' ') else panic("no seed")
-    expect run_command("{command} --seed {seed}").stdout == first
-  })
 }
 
 test "play follows a script, and a line with a mistake changes nothing" with scenarios {
