@@ -1,8 +1,8 @@
 // These read the printed words back, since the proofs stop at the values that they're made from.
 import random
-import ./helpers { with_covers }
+import ./helpers { walk, with_covers }
 import ./reader
-import ./wheels { Day, Orrery }
+import ./wheels { Day, Orrery, Placement }
 
 // Sieves for the first day, in the calendar or after it, that puts these wheels where they are.
 fn first_day_shown(orrery: Orrery, titles: [Str]) -> Int {
@@ -102,5 +102,18 @@ test "the table and the verdict agree on each split between the two closest days
     }
 
     expect check_table(orrery)
+  }
+}
+
+test "set words each move from any tooth to any other" {
+  for wheel in Wheel.all {
+    var before = Orrery.cranked_to(0), after = Orrery.cranked_to(0)
+    for from in 0..wheel.teeth {
+      for to in 0..wheel.teeth {
+        before.set([Placement { wheel, tooth: from }])
+        after.set([Placement { wheel, tooth: to }])
+        expect moves(before.sight(), after.sight(), [wheel]) == "\n{walk(wheel, from, to).1}"
+      }
+    }
   }
 }

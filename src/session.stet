@@ -9,7 +9,7 @@ import ./wheels { Day, Nudge, Orrery, Placement, Wheel, last_tooth, total_turn }
 import ./words { Order }
 
 // `day` is the player's secret. It's used to judge a reading, and the reader never gets it.
-pub type Session { day: Day, orrery: Orrery, has_color: Bool }
+pub type Session { day: Day, pub readonly orrery: Orrery, has_color: Bool }
 
 const opening_day: Day = 718_997  // 1969-07-20
 
