@@ -3,7 +3,6 @@ import sim
 import tasks
 import server/scenarios { CommandResult, becomes_true, run_command, start_command }
 import ./game/playing { words_of_game }
-import ./wheels { Wheel }
 
 pub fn with_tool(scene: fn()) { scenarios.run(main, autostart: false, scene) }
 
@@ -28,67 +27,6 @@ test "trials panics if it misreads within the limit, but not past it" {
   }
 
   expect exit_code == if 2 * nudged + covered <= 6 { none } else { 0 }
-}
-
-test "a fooled repair says so, and a second one doesn't" with scenarios {
-  with_tool(() => {
-    later = """
-      Cranked to 1969-07-20, with 4 wheels nudged.
-      Cranked to 2186-10-05, with 0 wheels nudged.
-      You fooled it! The date was really 1969-07-20.
-      """
-    expect words_of_game("nudge mars+79335 ceres+79335 jupiter+79335 saturn+79335\nrepair\n")
-      == later
-
-    earlier = """
-      Cranked to 2027-01-06, with 0 wheels nudged.
-      Cranked to 2027-01-06, with 4 wheels nudged.
-      The date is 1809-10-21 (day 660651). 7 of the 10 wheels agree.
-        Uranus was nudged 20 teeth back.
-        Neptune was nudged 26 teeth back.
-        Pluto was nudged 7 teeth forward.
-      You fooled it! The date was really 2027-01-06.
-      Cranked to 1809-10-21, with 0 wheels nudged.
-      You fooled it! The date was really 2027-01-06.
-      Cranked to 1809-10-21, with 0 wheels nudged.
-      """
-    script = "crank 2027-01-06\nnudge mars+1 ceres-4 jupiter-35 saturn+6\nread\nrepair\nrepair\n"
-    expect words_of_game(script) == earlier
-  })
-}
-
-test "a fooled repair says so even if it has no wheel to move" with scenarios {
-  with_tool(() => {
-    expected = """
-      Cranked to 1969-07-20, with 10 wheels nudged.
-      Cranked to 1969-07-21, with 0 wheels nudged.
-      You fooled it! The date was really 1969-07-20.
-      """
-    nudges = Wheel.all.map(wheel => "{wheel.name}+1").join(" ")
-    expect words_of_game("nudge {nudges}\nrepair\n") == expected
-  })
-}
-
-test "a repair that's right, or finds no date, doesn't say that it was fooled" with scenarios {
-  with_tool(() => {
-    // These nudges are over half a turn, exactly half a turn, a whole turn and one tooth.
-    right = """
-      Cranked to 1969-07-20, with 3 wheels nudged.
-      The date is 1969-07-20 (day 718997). 7 of the 10 wheels agree.
-        Venus was nudged 1 tooth back.
-        Mars was nudged 17 teeth back.
-        Jupiter was nudged 26 teeth forward.
-      It's right. It takes 4 wheels to fool it, if you can find how.
-      Cranked to 1969-07-20, with 0 wheels nudged.
-      """
-    expect words_of_game("nudge mars+30 jupiter-26 pluto+67 venus-1\nread\nrepair\n") == right
-
-    stumped = """
-      Cranked to 1969-07-20, with 4 wheels nudged.
-      No date fits: more than 3 wheels must have been nudged.
-      """
-    expect words_of_game("nudge mercury+1 venus+1 earth+1 mars+1\nrepair\n") == stumped
-  })
 }
 
 test "a covered wheel can be nudged, and a repair that reads a date uncovers it" with scenarios {

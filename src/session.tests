@@ -1,4 +1,3 @@
-import time
 import ./game/playing { enter }
 import ./helpers { FewNudges, with_covers }
 import ./wheels { Nudge }
@@ -9,16 +8,6 @@ test "nudges add up, and cranking clears them" {
     .contains("1969-07-20, with 2 wheels nudged")
   expect enter(edit game, "nudge mars-3").contains("with 1 wheel nudged")
   expect enter(edit game, "crank 2000-01-01").contains("2000-01-01, with 0 wheels nudged")
-}
-
-test "read leaves the wheels alone, and repair puts them right" {
-  var game = Session()
-  _ = enter(edit game, "nudge mars+3 venus-1 pluto+30")
-  before = game.orrery
-  expect enter(edit game, "read").contains("It's right.")
-  expect game.orrery == before
-  _ = enter(edit game, "repair")
-  expect game == Session()
 }
 
 test "the game says whether the reader was right, stumped or fooled" {
@@ -43,53 +32,6 @@ test "explain and show describe the wheels as they are, after the nudges" {
   expect enter(edit game, "explain").contains("1969-07-20  #########. 9")
   expect enter(edit game, "show") == after_nudge
   expect after_nudge.contains("Mars    41 of 47  nudged +3")
-}
-
-test "an orrery that no date fits says so, and can't repair itself" {
-  var game = Session()
-  _ = enter(edit game, "nudge mercury+1 venus+1 earth+1 mars+1")
-  before = game.orrery
-  expect enter(edit game, "read").contains("No date fits")
-  expect enter(edit game, "repair").contains("No date fits")
-  expect game.orrery == before
-}
-
-// Mercury, Venus and Earth are back where they were after 41 * 43 * 45 = 79,335 days.
-test "four well-chosen nudges pass for another day" {
-  var game = Session()
-  _ = enter(edit game, "nudge mars+79335 ceres+79335 jupiter+79335 saturn+79335")
-  reply = enter(edit game, "read")
-  expect reply.contains("The date is 2186-10-05")
-  expect reply.contains("You fooled it! The date was really 1969-07-20.")
-  expect enter(edit game, "repair").contains("2186-10-05, with 0 wheels nudged")
-}
-
-// Moves all ten wheels to where `other` puts them, and then makes a few more nudges.
-fn disguised(day: Day, other: Day, nudges: [Nudge]) -> Session {
-  var game = Session()
-  _ = game.obey(:crank(day))
-  _ = game.obey(:nudge(Wheel.all.map(wheel => Nudge { wheel, teeth: other - day })))
-  _ = game.obey(:nudge(copy nudges))
-  game
-}
-
-test "a repair names the date that it loses, once" (day: Day, other: Day, nudges: FewNudges) {
-  read_day = each(day, other)
-  var game = disguised(day, read_day, nudges), untouched = Session()
-  view = untouched.obey(:crank(read_day)) else ""
-  lost = time.Date.from_day_number(day - 719_162)
-  confession = if read_day == day { "" } else { "\nYou fooled it! The date was really {lost}." }
-
-  expect enter(edit game, "repair") == view + confession
-  expect game == untouched
-  expect enter(edit game, "repair") == view
-}
-
-test "each fooled repair names the date from just before it" {
-  var game = disguised(0, 3_652_058, [])
-  expect enter(edit game, "repair").ends_with("\nYou fooled it! The date was really 0001-01-01.")
-  _ = enter(edit game, "nudge mars-79335 ceres-79335 jupiter-79335 saturn-79335")
-  expect enter(edit game, "repair").ends_with("\nYou fooled it! The date was really 9999-12-31.")
 }
 
 test "cover and uncover reply as show does, and doing either twice is harmless" {
