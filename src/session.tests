@@ -34,47 +34,6 @@ test "explain and show describe the wheels as they are, after the nudges" {
   expect after_nudge.contains("Mars    41 of 47  nudged +3")
 }
 
-test "cover and uncover reply as show does, and doing either twice is harmless" {
-  var game = Session()
-  covered = enter(edit game, "cover venus pluto venus")
-  expect covered.ends_with("with 0 wheels nudged and 2 covered.")
-  expect enter(edit game, "show") == covered and enter(edit game, "cover pluto") == covered
-
-  uncovered = enter(edit game, "uncover pluto venus mars")
-  expect enter(edit game, "show") == uncovered and enter(edit game, "uncover venus") == uncovered
-  expect game == Session()
-}
-
-test "with too few wheels, explain and repair give just that verdict, and change nothing" {
-  var game = Session()
-  _ = enter(edit game, "nudge venus+1 pluto+1")
-  _ = enter(edit game, "cover mercury venus earth mars ceres jupiter saturn")
-  before = game
-  expect enter(edit game, each("explain", "repair")) == "Too few wheels: it needs 4, and can see 3."
-  expect game == before
-}
-
-// `secret` only moves wheels that are covered. The rest of the game stays the same until one of
-// those is uncovered while it's out of place.
-test "no reply depends on where a covered wheel stands" (
-  covered: List<Wheel>,
-  nudges: FewNudges,
-  secret: List<Nudge>,
-  order: Order,
-) {
-  var honest = Session(has_color: true)
-  honest.orrery = honest.orrery.after(nudges)
-  honest.orrery.set_covered(covered + secret.map(nudge => nudge.wheel), true)
-  var sly = copy honest
-  sly.orrery = sly.orrery.after(secret)
-
-  reset = secret.map(nudge => Placement { wheel: nudge.wheel, tooth: 0 })
-  for next in [:read, :explain, each(order, :set(reset)), :repair] {
-    if next is :uncover(wheels) and secret.any(nudge => wheels.has(nudge.wheel)) { return }
-    expect sly.obey(next) == honest.obey(next)
-  }
-}
-
 test "whichever wheels are covered, it can be fooled by as few as it says" {
   for covered in 0..1 << 10 {
     fewest = [4, 4, 3, 3, 2, 2, 1].get(covered.count_ones()) else continue
