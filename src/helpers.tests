@@ -1,10 +1,10 @@
 import ./wheels { Nudge, Orrery, Wheel }
 
-// Covers just the wheels whose bits are set. A generated Orrery nearly always has some covered, so
-// tests also try it with none.
-pub fn with_covers(orrery: Orrery, covered: Int) -> Orrery {
+// Covers just these wheels. A generated Orrery nearly always has some covered, so tests also try it
+// with none.
+pub fn with_covers(orrery: Orrery, covers: [Wheel]) -> Orrery {
   var changed = orrery
-  for at, wheel in Wheel.all { changed.set_covered([wheel], (covered >> at) & 1 == 1) }
+  for wheel in Wheel.all { changed.set_covered([wheel], covers.has(wheel)) }
   changed
 }
 

@@ -29,7 +29,7 @@ test "tooth 0 is at the top, and the teeth go clockwise" {
 }
 
 // The orrery as it is, or with nothing covered.
-fn each_sight(orrery: Orrery) -> Sight { each(orrery, with_covers(orrery, 0)).sight() }
+fn each_sight(orrery: Orrery) -> Sight { each(orrery, with_covers(orrery, [])).sight() }
 
 test "every planet in sight is visible, and the picture fits a terminal" (
   orrery: Orrery,

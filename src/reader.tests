@@ -1,4 +1,5 @@
 import random
+import /test/wheel_sets { every_wheel_set, wheels_in }
 import ./helpers { with_covers }
 import ./wheels { Orrery, calendar_days }
 
@@ -8,16 +9,15 @@ const plain_teeth = [41, 43, 45, 47, 49, 52, 53, 59, 61, 67]
 
 fn plain_find_day(orrery: Orrery) -> Int? {
   positions = orrery.positions
-  for chosen in 0..1 << 10 {
-    if chosen.count_ones() != 4 { continue }
-    if Wheel.all.any(wheel => (chosen >> Int(wheel)) & 1 == 1 and orrery.is_covered(wheel)) {
-      continue
-    }
+  for bits in 0..1 << 10 {
+    if bits.count_ones() != 4 { continue }
+    chosen = wheels_in(bits)
+    if chosen.any(wheel => orrery.is_covered(wheel)) { continue }
 
     var day = 0, step = 1
-    for at, teeth in plain_teeth {
-      if (chosen >> at) & 1 == 0 { continue }
-      while day % teeth != positions[at] { day += step }
+    for wheel in chosen {
+      teeth = plain_teeth[Int(wheel)]
+      while day % teeth != positions[Int(wheel)] { day += step }
       step *= teeth
     }
 
@@ -42,11 +42,9 @@ fn expect_plain_answer(orrery: Orrery) {
   expect find_day(orrery.sight()).map(day => Int(day)) == plain_find_day(orrery)
 }
 
-// Moves each wheel whose bit is set to where the number would put it.
-fn drag_toward(edit orrery: Orrery, number: Int, chosen: Int) {
-  for at, wheel in Wheel.all {
-    if (chosen >> at) & 1 == 1 { orrery.nudge(wheel, number - orrery.position(wheel)) }
-  }
+// Moves each of these wheels to where the number would put it.
+fn drag_toward(edit orrery: Orrery, number: Int, chosen: [Wheel]) {
+  for wheel in chosen { orrery.nudge(wheel, number - orrery.position(wheel)) }
 }
 
 test "there are only ten panels, and one of them avoids any three wheels" {
@@ -82,16 +80,15 @@ test "an untouched orrery reads back its day" (day: Day) {
 
 test "the reading is exact whichever three wheels or fewer are nudged" (day: Day, seed: Int) {
   var rng = random.new(seed)
-  for chosen in 0..1 << wheel_count {
-    if chosen.count_ones() > 3 { continue }
+  for chosen in every_wheel_set() {
+    if chosen.size > 3 { continue }
 
     var orrery = Orrery.cranked_to(day), offsets = [0; 10]
-    for at, wheel in Wheel.all {
-      if (chosen >> at) & 1 == 0 { continue }
+    for wheel in chosen {
       forward = 1 + rng.below(wheel.teeth / 2)
       back = 1 + rng.below((wheel.teeth - 1) / 2)
-      offsets[at] = if rng.chance(0.5) { forward } else { -back }
-      orrery.nudge(wheel, offsets[at])
+      offsets[Int(wheel)] = if rng.chance(0.5) { forward } else { -back }
+      orrery.nudge(wheel, offsets[Int(wheel)])
     }
 
     expect read(orrery.sight()) == Reading { day, offsets }
@@ -100,10 +97,10 @@ test "the reading is exact whichever three wheels or fewer are nudged" (day: Day
 
 test "whichever wheels are covered, it reads nudges up to the limit, and not one more" {
   var rng = random.new(1)
-  for covered in 0..1 << wheel_count {
+  for covers in every_wheel_set() {
     var truth = Reading { day: rng.below(calendar_days), offsets: [0; 10] }
-    var orrery = with_covers(Orrery.cranked_to(truth.day), covered), order = Wheel.all
-    var spares_spent = covered.count_ones()
+    var orrery = with_covers(Orrery.cranked_to(truth.day), covers), order = Wheel.all
+    var spares_spent = covers.size
     rng.shuffle(edit order)
     for wheel in order {
       expect (read(orrery.sight()) == truth) == (spares_spent <= 6)
@@ -120,13 +117,13 @@ test "whichever wheels are covered, it reads nudges up to the limit, and not one
 
 test "agrees with the plain version on any positions" (orrery: Orrery) {
   expect_plain_answer(orrery)
-  expect_plain_answer(with_covers(orrery, 0))
+  expect_plain_answer(with_covers(orrery, []))
 }
 
 // Random positions seldom come near any day, so this splits the wheels between two days.
 test "agrees with the plain version when two days compete" (day: Day, rival: Day, seed: Int) {
   var orrery = Orrery.cranked_to(day), rng = random.new(seed)
-  drag_toward(edit orrery, rival, rng.below(1 << wheel_count))
+  drag_toward(edit orrery, rival, wheels_in(rng.below(1 << wheel_count)))
   var order = Wheel.all
   rng.shuffle(edit order)
   for wheel in order {
@@ -137,15 +134,15 @@ test "agrees with the plain version when two days compete" (day: Day, rival: Day
 
 test "a number just outside the calendar isn't a day, though every wheel supports it" {
   var orrery = Orrery.cranked_to(0)
-  drag_toward(edit orrery, each(-1, calendar_days), 0b11111_11111)
+  drag_toward(edit orrery, each(-1, calendar_days), Wheel.all)
   expect find_day(orrery.sight()) is none
 }
 
 test "between the two closest days, the fourth nudge tips the answer" {
   rival = 41 * 43 * 45  // The first three wheels can't tell this from day 0.
   var orrery = Orrery.cranked_to(0)
-  drag_toward(edit orrery, rival, 0b11100_00000)
+  drag_toward(edit orrery, rival, [:uranus, :neptune, :pluto])
   expect find_day(orrery.sight()) == 0
-  drag_toward(edit orrery, rival, 0b00010_00000)
+  drag_toward(edit orrery, rival, [:saturn])
   expect find_day(orrery.sight()) == rival
 }

@@ -1,5 +1,6 @@
 // These read the printed words back, since the proofs stop at the values that they're made from.
 import random
+import /test/wheel_sets { every_wheel_set }
 import ./helpers { walk, with_covers }
 import ./reader
 import ./wheels { Day, Orrery, Placement }
@@ -79,14 +80,14 @@ test "the table's winner is the verdict's date, however many wheels move" (day: 
 
 test "the table and the verdict agree on any positions" (orrery: Orrery) {
   _ = check_table(orrery)
-  _ = check_table(with_covers(orrery, 0))
+  _ = check_table(with_covers(orrery, []))
 }
 
 test "the table and the verdict agree whichever wheels are covered" {
   var rng = random.new(1)
-  for covered in 0..1 << 10 {
-    var orrery = with_covers(Orrery.cranked_to(rng.below(3_652_059)), covered)
-    expect check_table(orrery) == (covered.count_ones() <= 6)
+  for covers in every_wheel_set() {
+    var orrery = with_covers(Orrery.cranked_to(rng.below(3_652_059)), covers)
+    expect check_table(orrery) == (covers.size <= 6)
     for _ in 0..3 {
       orrery.nudge(Wheel.all[rng.below(10)], 1 + rng.below(40))
       _ = check_table(orrery)
@@ -95,12 +96,12 @@ test "the table and the verdict agree whichever wheels are covered" {
 }
 
 test "the table and the verdict agree on each split between the two closest days" {
-  for chosen in 0..1 << 7 {
-    var orrery = Orrery.cranked_to(0)
-    for at, wheel in Wheel.all[3..] {
-      if (chosen >> at) & 1 == 1 { orrery.nudge(wheel, 41 * 43 * 45) }
-    }
+  for chosen in every_wheel_set() {
+    // These three stand alike on both days.
+    if chosen.any(wheel => wheel is :mercury | :venus | :earth) { continue }
 
+    var orrery = Orrery.cranked_to(0)
+    for wheel in chosen { orrery.nudge(wheel, 41 * 43 * 45) }
     expect check_table(orrery)
   }
 }

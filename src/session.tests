@@ -1,6 +1,5 @@
+import /test/wheel_sets { every_wheel_set }
 import ./game/playing { enter }
-import ./helpers { FewNudges, with_covers }
-import ./wheels { Nudge }
 
 test "nudges add up, and cranking clears them" {
   var game = Session()
@@ -35,10 +34,10 @@ test "explain and show describe the wheels as they are, after the nudges" {
 }
 
 test "whichever wheels are covered, it can be fooled by as few as it says" {
-  for covered in 0..1 << 10 {
-    fewest = [4, 4, 3, 3, 2, 2, 1].get(covered.count_ones()) else continue
+  for covers in every_wheel_set() {
+    fewest = [4, 4, 3, 3, 2, 2, 1].get(covers.size) else continue
     var game = Session()
-    game.orrery = with_covers(game.orrery, covered)
+    _ = game.obey(:cover(covers))
     count = if fewest == 1 { "1 wheel" } else { "{fewest} wheels" }
     expect enter(edit game, "read").ends_with("It takes {count} to fool it, if you can find how.")
 

@@ -2,6 +2,7 @@
 // this tries them on optimized machine code.
 import /src/reader { Reading }
 import /src/wheels { Day, Orrery, Wheel, calendar_days, wheel_count }
+import ./wheel_sets { every_wheel_set }
 
 fn check_every_day() {
   for day in 0..calendar_days {
@@ -41,27 +42,21 @@ fn check_nudges(orrery: Orrery, expected: Reading, first_wheel: Int, more: Int) 
   checked
 }
 
+// Tries each way to cover up to six wheels, with each way to spend the other spares on nudges.
 fn check_every_tampering(day: Day) {
-  checked = check_nudges(Orrery.cranked_to(day), Reading { day, offsets: [0; wheel_count] }, 0, 3)
-  if checked != 15_625_732 {
-    panic("checked {checked} tamperings, which isn't all of them")
-  }
-}
-
-// Tries each way to cover one to six wheels, with each way to spend the other spares on nudges.
-fn check_every_cover(day: Day) {
-  var checked = 0
-  for covered in 1..1 << wheel_count {
-    if covered.count_ones() > 6 { continue }
+  var with_no_covers = 0, with_covers = 0
+  for covers in every_wheel_set() {
+    if covers.size > 6 { continue }
 
     var orrery = Orrery.cranked_to(day)
-    orrery.set_covered(Wheel.all.filter(wheel => (covered >> Int(wheel)) & 1 == 1), true)
+    orrery.set_covered(covers, true)
     untouched = Reading { day, offsets: [0; wheel_count] }
-    checked += check_nudges(orrery, untouched, 0, (6 - covered.count_ones()) / 2)
+    checked = check_nudges(orrery, untouched, 0, (6 - covers.size) / 2)
+    if covers.is_empty() { with_no_covers += checked } else { with_covers += checked }
   }
 
-  if checked != 4_282_804 {
-    panic("checked {checked} tamperings with covers, which isn't all of them")
+  if with_no_covers != 15_625_732 or with_covers != 4_282_804 {
+    panic("checked {with_no_covers} tamperings and {with_covers} with covers, which isn't all")
   }
 }
 
@@ -69,6 +64,4 @@ fn main() {
   check_every_day()
   check_every_tampering(0)
   check_every_tampering(calendar_days - 1)
-  check_every_cover(0)
-  check_every_cover(calendar_days - 1)
 }
