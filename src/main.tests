@@ -1,8 +1,10 @@
-// These tests run the real main on a simulated machine.
+// Each command's tests are in src/commands/. This has their helpers, and the one test that needs
+// main's private names.
 import sim
 import tasks
-import server/scenarios { CommandResult, becomes_true, run_command, start_command }
+import server/scenarios { CommandResult }
 
+// Runs the real main on a simulated machine.
 pub fn with_tool(scene: fn()) { scenarios.run(main, autostart: false, scene) }
 
 pub fn refusal(message: Str) -> CommandResult {
@@ -26,17 +28,4 @@ test "trials panics if it misreads within the limit, but not past it" {
   }
 
   expect exit_code == if 2 * nudged + covered <= 6 { none } else { 0 }
-}
-
-test "play reports a date that doesn't exist, and keeps its own" with scenarios {
-  with_tool(() => {
-    stdout = """
-      The date is 1969-07-20 (day 718997). All 10 wheels agree.
-      It's right. It takes 4 wheels to fool it, if you can find how.
-
-      """
-    stderr = "orrery: \"2027-02-30\" isn't a date from 0001-01-01 to 9999-12-31\n"
-    expect run_command("play", input: "crank 2027-02-30\nread\n")
-      == CommandResult { stdout, stderr }
-  })
 }

@@ -1,13 +1,10 @@
+// `read` and `explain`, which hand the orrery back and leave it as it is.
+import /src/reader
+import /src/report
+import /src/session { Session }
+import /src/wheels { Wheel }
 import /test/wheel_sets { every_wheel_set }
-import ./game/playing { enter }
-
-test "nudges add up, and cranking clears them" {
-  var game = Session()
-  expect enter(edit game, "nudge mars+3 venus-1 pluto+67")
-    .contains("1969-07-20, with 2 wheels nudged")
-  expect enter(edit game, "nudge mars-3").contains("with 1 wheel nudged")
-  expect enter(edit game, "crank 2000-01-01").contains("2000-01-01, with 0 wheels nudged")
-}
+import ./playing { enter }
 
 test "the game says whether the reader was right, stumped or fooled" {
   (nudges, judgment) = each(
@@ -25,14 +22,6 @@ test "the game says whether the reader was right, stumped or fooled" {
     == "{report.verdict(game.orrery.sight(), reader.read(game.orrery.sight()))}\n{judgment}"
 }
 
-test "explain and show describe the wheels as they are, after the nudges" {
-  var game = Session()
-  after_nudge = enter(edit game, "nudge mars+3")
-  expect enter(edit game, "explain").contains("1969-07-20  #########. 9")
-  expect enter(edit game, "show") == after_nudge
-  expect after_nudge.contains("Mars    41 of 47  nudged +3")
-}
-
 test "whichever wheels are covered, it can be fooled by as few as it says" {
   for covers in every_wheel_set() {
     fewest = [4, 4, 3, 3, 2, 2, 1].get(covers.size) else continue
@@ -46,9 +35,17 @@ test "whichever wheels are covered, it can be fooled by as few as it says" {
     gap = in_sight[0].teeth * in_sight[1].teeth * in_sight[2].teeth
     for wheel in in_sight[3..3 + fewest] {
       expect not enter(edit game, "read").contains("You fooled it!")
-      game.orrery.nudge(wheel, gap)
+      _ = enter(edit game, "nudge {wheel.name}+{gap}")
     }
 
     expect enter(edit game, "read").ends_with("You fooled it! The date was really 1969-07-20.")
   }
+}
+
+test "explain and show describe the wheels as they are, after the nudges" {
+  var game = Session()
+  after_nudge = enter(edit game, "nudge mars+3")
+  expect enter(edit game, "explain").contains("1969-07-20  #########. 9")
+  expect enter(edit game, "show") == after_nudge
+  expect after_nudge.contains("Mars    41 of 47  nudged +3")
 }
