@@ -10,6 +10,14 @@ test "crank prints the positions, after any nudges" with scenarios {
   })
 }
 
+test "crank takes the largest nudges, and a whole turn" with scenarios {
+  with_tool(() => {
+    huge = "pluto+9223372036854775807 pluto+9223372036854775807 Mars-9223372036854775808"
+    expect run_command("crank 9999-12-31 {huge} earth+45")
+      == CommandResult { stdout: "24 25 38 28 39 46 40 17 49 37\n" }
+  })
+}
+
 test "crank prints x for a covered wheel, even if it's also nudged" with scenarios {
   with_tool(() => {
     expect run_command("crank 1969-07-20 venus=x mars+3 venus-10 Pluto=X")

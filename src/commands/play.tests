@@ -20,6 +20,19 @@ test "play follows a script, and a line with a mistake changes nothing" with sce
   })
 }
 
+test "play goes on past a blank line and an unknown order, and stops at quit" with scenarios {
+  with_tool(() => {
+    played = run_command("play", input: "\ndance\nread\nquit\nread\n")
+    expected = """
+      The date is 1969-07-20 (day 718997). All 10 wheels agree.
+      It's right. It takes 4 wheels to fool it, if you can find how.
+
+      """
+    expect played.exit_code == 0 and played.stdout == expected
+    expect played.stderr.lines().size == 1 and played.stderr.contains("uncover")
+  })
+}
+
 test "help, and the reply to an unknown order, both name the game's orders" with scenarios {
   with_tool(() => {
     played = run_command("play", input: "help\ndance\n")
@@ -43,11 +56,12 @@ test "on a terminal, play prompts and answers each line as it's typed" with scen
   })
 }
 
-test "play only uses color on a terminal, and not under NO_COLOR" with scenarios {
+test "play only uses color on a terminal, and only if NO_COLOR is unset or empty" with scenarios {
   with_tool(() => {
     expect not run_command("play", input: "show\n").stdout.contains("\u{1b}")
 
-    (arguments, has_color) = each(("play", true), ("NO_COLOR=1 play", false))
+    (arguments, has_color) =
+      each(("play", true), ("NO_COLOR=1 play", false), ("NO_COLOR= play", true))
     game = start_command(arguments, has_terminal: true)
     expect becomes_true(1s, () => game.terminal_output().ends_with("> "))
     expect game.terminal_output().contains("\u{1b}[") == has_color

@@ -23,6 +23,8 @@ test "read names the date and the culprits, or says that no date fits" with scen
     no_date = "No date fits: more than 3 wheels must have been nudged.\n"
     expect run_command("read 21 27 32 41 20 45 0 23 51 21")
       == CommandResult { exit_code: 1, stdout: no_date }
+    expect run_command("read 21 27 32 41 19 45 52 23 51 25")
+      == CommandResult { exit_code: 1, stdout: no_date }
   })
 }
 
@@ -81,11 +83,23 @@ test "read refuses positions that the wheels can't show" with scenarios {
       == refusal("Pluto's position has to be from 0 to 66")
     expect run_command("read x x x x x x x x x 67")
       == refusal("Pluto's position has to be from 0 to 66")
+    expect run_command("read X X X X X X X X X 67")
+      == refusal("Pluto's position has to be from 0 to 66")
     expect run_command("read x x x") == refusal("expected 10 positions, but got 3")
     for word in ["y", "xx", "1.5", "99999999999999999999"] {
       expect run_command("read 0 0 0 0 0 0 0 0 0 {word}")
         == refusal("\"{word}\" isn't a position, such as 21, or x for a covered wheel")
     }
+  })
+}
+
+test "read complains of a bad word first, then the count, then the first bad tooth" with scenarios {
+  with_tool(() => {
+    expect run_command("read 41 seven 32")
+      == refusal(`"seven" isn't a position, such as 21, or x for a covered wheel`)
+    expect run_command("read 41 7 32") == refusal("expected 10 positions, but got 3")
+    expect run_command("read 0 43 0 0 0 0 0 0 0 67")
+      == refusal("Venus's position has to be from 0 to 42")
   })
 }
 
@@ -172,6 +186,32 @@ test "read --explain shows each panel's day and its votes" with scenarios {
 
       """
     expect run_command("read --explain 21 37 32 41 20 45 52 23 51 20")
+      == CommandResult { stdout: expected }
+  })
+}
+
+test "read --explain finds a date that only one panel points to" with scenarios {
+  with_tool(() => {
+    expected = """
+      these four wheels            point to    wheels that agree
+      Mercury Venus Earth Mars     2747-02-28  ####...... 4
+      Mercury Venus Ceres Jupiter  past 9999
+      Earth Mars Ceres Jupiter     9377-06-24  ####...... 4
+      Mercury Venus Saturn Uranus  7154-02-23  ####...... 4
+      Earth Mars Saturn Uranus     2000-02-29  #######... 7
+      Ceres Jupiter Saturn Uranus  past 9999
+      Mercury Venus Neptune Pluto  7149-04-27  ####...... 4
+      Earth Mars Neptune Pluto     0234-01-03  ####...... 4
+      Ceres Jupiter Neptune Pluto  4340-09-03  ####...... 4
+      Saturn Uranus Neptune Pluto  past 9999
+      A date needs 7 wheels to win.
+      The date is 2000-02-29 (day 730178). 7 of the 10 wheels agree.
+        Mercury was nudged 20 teeth back.
+        Jupiter was nudged 26 teeth forward.
+        Pluto was nudged 1 tooth forward.
+
+      """
+    expect run_command("read --explain 30 38 8 33 29 20 50 53 8 13")
       == CommandResult { stdout: expected }
   })
 }

@@ -1,10 +1,12 @@
 // `read` and `explain`, which hand the orrery back and leave it as it is.
+import server/scenarios
+import /src/main { with_tool }
 import /src/reader
 import /src/report
 import /src/session { Session }
 import /src/wheels { Wheel }
 import /test/wheel_sets { every_wheel_set }
-import ./playing { enter }
+import ./playing { enter, words_of_game }
 
 test "the game says whether the reader was right, stumped or fooled" {
   (nudges, judgment) = each(
@@ -48,4 +50,35 @@ test "explain and show describe the wheels as they are, after the nudges" {
   expect enter(edit game, "explain").contains("1969-07-20  #########. 9")
   expect enter(edit game, "show") == after_nudge
   expect after_nudge.contains("Mars    41 of 47  nudged +3")
+}
+
+test "explain gives the table alone, or else says that there are too few wheels" with scenarios {
+  with_tool(() => {
+    script = """
+      nudge mars+3
+      explain
+      cover mercury venus earth mars ceres jupiter saturn
+      explain
+      show
+      """
+    expected = """
+      Cranked to 1969-07-20, with 1 wheel nudged.
+      these four wheels            point to    wheels that agree
+      Mercury Venus Earth Mars     1317-11-30  ####...... 4
+      Mercury Venus Ceres Jupiter  1969-07-20  #########. 9
+      Earth Mars Ceres Jupiter     8562-01-17  ####...... 4
+      Mercury Venus Saturn Uranus  1969-07-20  #########. 9
+      Earth Mars Saturn Uranus     1584-04-14  ####...... 4
+      Ceres Jupiter Saturn Uranus  1969-07-20  #########. 9
+      Mercury Venus Neptune Pluto  1969-07-20  #########. 9
+      Earth Mars Neptune Pluto     past 9999
+      Ceres Jupiter Neptune Pluto  1969-07-20  #########. 9
+      Saturn Uranus Neptune Pluto  1969-07-20  #########. 9
+      A date needs 7 wheels to win.
+      Cranked to 1969-07-20, with 0 wheels nudged and 7 covered.
+      Too few wheels: it needs 4, and can see 3.
+      Cranked to 1969-07-20, with 0 wheels nudged and 7 covered.
+      """
+    expect words_of_game(script) == expected
+  })
 }

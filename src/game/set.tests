@@ -102,6 +102,32 @@ test "set moves a covered wheel, but doesn't say where it stood or stands" {
   expect enter(edit game, "uncover venus").contains("Venus   {"{tooth}".pad_start(2)} of 43")
 }
 
+test "set takes covered wheels and wheels in sight in one order" with scenarios {
+  with_tool(() => {
+    script = """
+      cover venus pluto
+      set venus=27 pluto=20 mars=+5 earth=007
+      uncover venus pluto
+      read
+      """
+    expected = """
+      Cranked to 1969-07-20, with 0 wheels nudged and 2 covered.
+      Cranked to 1969-07-20, with 2 wheels nudged and 2 covered.
+      Venus is covered, so its move isn't shown.
+      Earth moved 20 teeth forward, from 32 to 7.
+      Mars moved 14 teeth forward, from 38 to 5.
+      Pluto is covered, so its move isn't shown.
+      Cranked to 1969-07-20, with 3 wheels nudged.
+      The date is 1969-07-20 (day 718997). 7 of the 10 wheels agree.
+        Venus was nudged 10 teeth back.
+        Earth was nudged 20 teeth forward.
+        Mars was nudged 14 teeth forward.
+      It's right. It takes 4 wheels to fool it, if you can find how.
+      """
+    expect words_of_game(script) == expected
+  })
+}
+
 test "setting four wheels to a rival date's teeth fools it" with scenarios {
   with_tool(() => {
     expected = """
