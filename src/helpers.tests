@@ -4,7 +4,8 @@ import ./wheels { Nudge, Orrery, Wheel }
 // with none.
 pub fn with_covers(orrery: Orrery, covers: [Wheel]) -> Orrery {
   var changed = orrery
-  for wheel in Wheel.all { changed.set_covered([wheel], covers.has(wheel)) }
+  changed.uncover(Wheel.all)
+  changed.cover(covers)
   changed
 }
 

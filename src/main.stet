@@ -69,7 +69,7 @@ fn crank(date: Str, changes: [Text]) -> u8 {
   for word in changes {
     match words.parse_change(word) {
       :nudge(nudge) => orrery.nudge(nudge.wheel, nudge.teeth)
-      :cover(wheel) => orrery.set_covered([wheel], true)
+      :cover(wheel) => orrery.cover([wheel])
     }
   }
 

@@ -14,7 +14,7 @@ test "draws the planets, where the nudged ones belong, and the key" {
 
 test "draws the wheels in sight beside two covered ones" {
   var orrery = Orrery.cranked_to(718_997)
-  orrery.set_covered([:venus, :pluto], true)
+  orrery.cover([:venus, :pluto])
   orrery.nudge(:venus, -10)
   orrery.nudge(:mars, 3)
   orrery.nudge(:ceres, -1)
@@ -67,7 +67,7 @@ test "a nudged wheel in sight is red, and any other is cyan" (orrery: Orrery, da
 
 test "a covered wheel that's nudged has no planet, no () and no red" {
   var orrery = Orrery.cranked_to(718_997)
-  orrery.set_covered([:venus], true)
+  orrery.cover([:venus])
   orrery.nudge(:venus, -10)
   picture = draw(orrery.sight(), 718_997, false)
   expect picture.contains("   Venus    x of 43\n")

@@ -22,7 +22,7 @@ fn handed_back(day: Day, nudges: [Nudge], covers: [Wheel]) -> Sight {
   claim never panics
 
   var orrery = Orrery.cranked_to(day).after(nudges)
-  orrery.set_covered(covers, true)
+  orrery.cover(covers)
   orrery.sight()
 }
 

@@ -128,7 +128,7 @@ test "agrees with the plain version when two days compete" (day: Day, rival: Day
   rng.shuffle(edit order)
   for wheel in order {
     expect_plain_answer(orrery)
-    orrery.set_covered([wheel], true)
+    orrery.cover([wheel])
   }
 }
 

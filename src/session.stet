@@ -38,8 +38,8 @@ pub fn Session.obey(edit self, order: Order) -> Text? {
     :crank(day) => @day == day and @orrery == Orrery.cranked_to(day)
     :nudge(nudges) => @day == old @day and @orrery == (old @orrery).after(nudges)
     :set(placements) => @day == old @day and is_after_setting(@orrery, old @orrery, placements)
-    :cover(wheels) => @day == old @day and is_after_covering(@orrery, old @orrery, wheels, true)
-    :uncover(wheels) => @day == old @day and is_after_covering(@orrery, old @orrery, wheels, false)
+    :cover(wheels) => @day == old @day and is_after_covering(@orrery, old @orrery, wheels)
+    :uncover(wheels) => @day == old @day and is_after_uncovering(@orrery, old @orrery, wheels)
     :repair => match reader.read((old @orrery).sight()) {
       some(reading) => @day == reading.day and @orrery == Orrery.cranked_to(reading.day)
       none => self == old self
@@ -98,8 +98,8 @@ pub fn Session.obey(edit self, order: Order) -> Text? {
       @view()
     }
     :set(placements) => @set(placements)
-    :cover(wheels) => @set_covered(wheels, true)
-    :uncover(wheels) => @set_covered(wheels, false)
+    :cover(wheels) => @cover(wheels)
+    :uncover(wheels) => @uncover(wheels)
     :read => @hand_back()
     :explain => @explanation()
     :repair => @repair()
@@ -116,10 +116,17 @@ spec fn is_after_setting(now: Orrery, before: Orrery, placements: [Placement]) -
   }
 }
 
-// No wheel has moved, and only these have been covered or uncovered.
-spec fn is_after_covering(now: Orrery, before: Orrery, wheels: [Wheel], is_covered: Bool) -> Bool {
+// No wheel has moved, and only these have been covered.
+spec fn is_after_covering(now: Orrery, before: Orrery, wheels: [Wheel]) -> Bool {
   now.positions == before.positions and every wheel: Wheel {
-    now.is_covered(wheel) == if wheels.has(wheel) { is_covered } else { before.is_covered(wheel) }
+    now.is_covered(wheel) == (before.is_covered(wheel) or wheels.has(wheel))
+  }
+}
+
+// No wheel has moved, and only these have been uncovered.
+spec fn is_after_uncovering(now: Orrery, before: Orrery, wheels: [Wheel]) -> Bool {
+  now.positions == before.positions and every wheel: Wheel {
+    now.is_covered(wheel) == (before.is_covered(wheel) and not wheels.has(wheel))
   }
 }
 
@@ -159,8 +166,13 @@ fn Session.set(edit self, placements: [Placement]) -> Text {
   @view() + report.moves(before, @orrery.sight(), placements.map(placement => placement.wheel))
 }
 
-fn Session.set_covered(edit self, wheels: [Wheel], is_covered: Bool) -> Text {
-  @orrery.set_covered(wheels, is_covered)
+fn Session.cover(edit self, wheels: [Wheel]) -> Text {
+  @orrery.cover(wheels)
+  @view()
+}
+
+fn Session.uncover(edit self, wheels: [Wheel]) -> Text {
+  @orrery.uncover(wheels)
   @view()
 }
 

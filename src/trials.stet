@@ -84,7 +84,7 @@ fn tampered(edit rng: random.Rng, nudged: NudgeCount, covered: CoverCount) -> (S
   var truth = Reading { day: rng.below(calendar_days), offsets: [0; wheel_count] }
   var orrery = Orrery.cranked_to(truth.day), order = Wheel.all
   for done in 0..covered { order.swap(done, done + rng.below(wheel_count - done)) }
-  orrery.set_covered(order[..covered], true)
+  orrery.cover(order[..covered])
 
   for done in covered..covered + nudged {
     order.swap(done, done + rng.below(wheel_count - done))

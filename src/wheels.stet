@@ -121,14 +121,22 @@ pub fn Orrery.set(edit self, placements: [Placement]) {
   for placement in placements { @positions[Int(placement.wheel)] = u8(placement.tooth) }
 }
 
-// Covers these wheels, or uncovers them.
-pub fn Orrery.set_covered(edit self, wheels: [Wheel], is_covered: Bool) {
+pub fn Orrery.cover(edit self, wheels: [Wheel]) {
   claim @positions == old @positions
   claim every wheel: Wheel {
-    @is_covered(wheel) == if wheels.has(wheel) { is_covered } else { (old self).is_covered(wheel) }
+    @is_covered(wheel) == ((old self).is_covered(wheel) or wheels.has(wheel))
   }
 
-  for wheel in wheels { @covered[Int(wheel)] = is_covered }
+  for wheel in wheels { @covered[Int(wheel)] = true }
+}
+
+pub fn Orrery.uncover(edit self, wheels: [Wheel]) {
+  claim @positions == old @positions
+  claim every wheel: Wheel {
+    @is_covered(wheel) == ((old self).is_covered(wheel) and not wheels.has(wheel))
+  }
+
+  for wheel in wheels { @covered[Int(wheel)] = false }
 }
 
 // What can be seen of an orrery: each wheel's tooth, or `hidden` if it's covered. Whatever is

@@ -42,10 +42,10 @@ test "nudges of one wheel add up, even past the largest Int" {
 
 test "a covered wheel is out of sight, but keeps its position and can be nudged" {
   var orrery = Orrery.cranked_to(50)
-  orrery.set_covered([:venus, :pluto, :venus], true)
+  orrery.cover([:venus, :pluto, :venus])
   orrery.nudge(:venus, 2)
   expect orrery.sight() == Sight.showing([9, none, 5, 3, 1, 50, 50, 50, 50, none])
 
-  orrery.set_covered([:venus, :mars], false)
+  orrery.uncover([:venus, :mars])
   expect orrery.sight() == Sight.showing([9, 9, 5, 3, 1, 50, 50, 50, 50, none])
 }

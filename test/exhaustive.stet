@@ -49,7 +49,7 @@ fn check_every_tampering(day: Day) {
     if covers.size > 6 { continue }
 
     var orrery = Orrery.cranked_to(day)
-    orrery.set_covered(covers, true)
+    orrery.cover(covers)
     untouched = Reading { day, offsets: [0; wheel_count] }
     checked = check_nudges(orrery, untouched, 0, (6 - covers.size) / 2)
     if covers.is_empty() { with_no_covers += checked } else { with_covers += checked }
