@@ -1,10 +1,11 @@
 // Why nudges within the limit can't disguise a day: any two days differ on at least seven wheels.
+import ./limits
 import ./wheels { Day, Sight, Wheel, wheel_count }
 
 pub proof fn no_other_day_fits(sight: Sight, day: Day) {
-  require sight.fits(day)
+  require limits.fits(sight, day)
   claim every other: Day {
-    if sight.fits(other) { other == day }
+    if limits.fits(sight, other) { other == day }
   } by {
     only_one_day_fits(sight, day, other)
   }
@@ -12,7 +13,7 @@ pub proof fn no_other_day_fits(sight: Sight, day: Day) {
 
 // No positions are within the limit of two different days.
 pub proof fn only_one_day_fits(sight: Sight, a: Day, b: Day) {
-  require sight.fits(a), sight.fits(b)
+  require limits.fits(sight, a), limits.fits(sight, b)
   claim a == b
 
   if a != b { days_are_far_apart(sight, a, b) }

@@ -2,6 +2,7 @@
 // hand it back. They have their own numbers and arithmetic, so that a change to the code's can't
 // weaken them.
 import ./distance
+import ./limits
 import ./reader { Reading }
 import ./wheels { Day, Nudge, Orrery, Sight, Wheel, total_turn }
 
@@ -58,7 +59,7 @@ pub proof fn six_spares_are_put_right(day: Day, nudges: [Nudge], covers: [Wheel]
     wheel => is_moved_in_sight(wheel, nudges, covers),
   )
   count_same(Wheel.all, wheel => sight.is_covered(wheel), wheel => covers.has(wheel))
-  prove sight.fits(day)
+  prove limits.fits(sight, day)
 }
 
 proof fn offset_is_the_shorter_way(sight: Sight, wheel: Wheel, day: Day, teeth: Int) {
@@ -92,7 +93,7 @@ proof fn counts_agree(sight: Sight, day: Day) {
 
 proof fn limits_agree(sight: Sight) {
   claim every day: Day {
-    sight.fits(day) == (2 * nudged_wheels(sight, day) + covered_wheels(sight) <= 6)
+    limits.fits(sight, day) == (2 * nudged_wheels(sight, day) + covered_wheels(sight) <= 6)
   } by {
     counts_agree(sight, day)
   }
@@ -117,8 +118,8 @@ pub proof fn a_named_date_fits_four_wheels_or_more(sight: Sight) {
 // `nudges_to_fool` is the number in the game's "It takes 4 wheels to fool it".
 pub proof fn fewer_nudges_never_fool_it(sight: Sight, day: Day) {
   require reader.read(sight) is some(reading) and reading.day != day
-  claim sight.nudges_to_fool() == [4, 4, 3, 3, 2, 2, 1][covered_wheels(sight)]
-  claim nudged_wheels(sight, day) >= sight.nudges_to_fool()
+  claim limits.nudges_to_fool(sight) == [4, 4, 3, 3, 2, 2, 1][covered_wheels(sight)]
+  claim nudged_wheels(sight, day) >= limits.nudges_to_fool(sight)
 
   counts_agree(sight, day)
   if reader.read(sight) is some(reading) { distance.days_are_far_apart(sight, day, reading.day) }

@@ -7,6 +7,7 @@
 part proofs/panels
 
 import ./distance
+import ./limits
 import ./wheels { Day, Sight, Wheel, calendar_days, needed_wheels, spare_wheels, wheel_count }
 
 // A wheel is a culprit if its offset isn't 0. The offsets are in the order of `Wheel`.
@@ -15,10 +16,10 @@ pub data Reading { day: Day, offsets: [Int; wheel_count] }
 // Returns none if no day fits, as none does with too few wheels in sight.
 pub fn read(sight: Sight) -> Reading? uses nothing {
   claim every day: Day {
-    if sight.fits(day) { result is some(reading) and reading.day == day }
+    if limits.fits(sight, day) { result is some(reading) and reading.day == day }
   }
 
-  claim if result is some(reading) { sight.fits(reading.day) }
+  claim if result is some(reading) { limits.fits(sight, reading.day) }
   claim if result is some(reading) {
     every wheel: Wheel {
       reading.offsets[Int(wheel)] == sight.offset(wheel, reading.day)
@@ -128,9 +129,9 @@ pub fn Panel.proposal(self, sight: Sight) -> Day? {
 
 // Returns the day that fits within the limit, or none if there's no such day.
 fn find_day(sight: Sight) -> Day? {
-  claim if result is some(day) { sight.fits(day) }
+  claim if result is some(day) { limits.fits(sight, day) }
   claim every day: Day {
-    if sight.fits(day) { result == day }
+    if limits.fits(sight, day) { result == day }
   }
 
   claim never allocates
@@ -143,7 +144,7 @@ fn find_day(sight: Sight) -> Day? {
 }
 
 inline fn first_winner(voting: [Panel], sight: Sight) -> Day? {
-  limit = sight.nudge_limit()
+  limit = limits.nudge_limit(sight)
   for panel in voting {
     if panel.proposal(sight) is some(day) and sight.wheels_against(day) <= limit {
       proof distance.no_other_day_fits(sight, day)

@@ -1,6 +1,7 @@
 // Puts the reader's findings into words.
 import unicode
 import ./calendar
+import ./limits
 import ./reader { Reading }
 import ./trials { Score }
 import ./vote
@@ -57,12 +58,13 @@ pub fn verdict(sight: Sight, found: Reading?) -> Text {
 }
 
 fn no_date(sight: Sight) -> Text {
-  if sight.has_too_few_wheels() {
+  limit = limits.nudge_limit(sight)
+  if limits.has_too_few_wheels(sight) {
     "Too few wheels: it needs {needed_wheels}, and can see {sight.wheels_in_sight()}."
   } else if sight.covered_count() == 0 {
-    "No date fits: more than {sight.nudge_limit()} wheels must have been nudged."
+    "No date fits: more than {limit} wheels must have been nudged."
   } else {
-    "No date fits: at least {sight.nudge_limit() + 1} of the {voters(sight)} must have been nudged."
+    "No date fits: at least {limit + 1} of the {voters(sight)} must have been nudged."
   }
 }
 
@@ -98,7 +100,7 @@ fn movement(offset: Int) -> Text {
 
 // Shows the vote. Returns none if too few wheels are in sight to hold one.
 pub fn working(sight: Sight) -> Text? {
-  if sight.has_too_few_wheels() { return none }
+  if limits.has_too_few_wheels(sight) { return none }
 
   var rows: List<List<Text>> = [["these four wheels", "point to", "wheels that agree"]]
   for row in vote.count(sight) {
@@ -113,7 +115,7 @@ pub fn working(sight: Sight) -> Text? {
     })
   }
 
-  unicode.format_table(rows, []) + "A date needs {vote.votes_to_win(sight)} wheels to win."
+  unicode.format_table(rows, []) + "A date needs {limits.votes_to_win(sight)} wheels to win."
 }
 
 fn bar(votes: Int, marks: Int) -> Text { "{"#".repeat(votes).pad_end(marks, '.')} {votes}" }

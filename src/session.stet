@@ -2,6 +2,7 @@
 part proofs/secrecy
 
 import ./calendar
+import ./limits
 import ./picture
 import ./reader { Reading }
 import ./report
@@ -190,7 +191,7 @@ fn Session.judgment(self, found: Reading?) -> Text {
     none => "It's stumped, but it isn't fooled."
     some(reading) if reading.day != @day => fooled_line(@day)
     some(_) => {
-      fewest = @orrery.sight().nudges_to_fool().with_noun("wheel")
+      fewest = limits.nudges_to_fool(@orrery.sight()).with_noun("wheel")
       "It's right. It takes {fewest} to fool it, if you can find how."
     }
   }

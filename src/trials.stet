@@ -1,7 +1,8 @@
 // Tampers with orreries at random, and scores the reader against what was really done.
 import random
+import ./limits
 import ./reader { Reading }
-import ./wheels { Orrery, Sight, Wheel, calendar_days, nudge_limit, spare_wheels, wheel_count }
+import ./wheels { Orrery, Sight, Wheel, calendar_days, spare_wheels, wheel_count }
 
 pub type NudgeCount = Int where 0 <= it <= wheel_count
 pub type CoverCount = Int where 0 <= it <= spare_wheels
@@ -13,7 +14,7 @@ pub fn Score.total(self) -> Int { @exact + @no_date + @fooled }
 
 // Only a bug could make this true.
 pub fn Score.breaks_guarantee(self, covered: CoverCount) -> Bool {
-  @nudged <= nudge_limit(covered) and @exact != @total()
+  @nudged <= limits.nudge_limit_under(covered) and @exact != @total()
 }
 
 // Shares the trials as evenly as possible among these numbers of nudged wheels.

@@ -1,8 +1,7 @@
 // The whole vote, which `explain` shows. The reader itself stops at the first day that wins.
+import ./limits
 import ./reader { Panel }
 import ./wheels { Day, Sight, Wheel, needed_wheels }
-
-pub fn votes_to_win(sight: Sight) -> Int { sight.wheels_in_sight() - sight.nudge_limit() }
 
 // A day, and the number of wheels that agree with it.
 pub data Tally { day: Day, votes: Int }
@@ -11,7 +10,7 @@ pub data Tally { day: Day, votes: Int }
 pub data Row { wheels: [Wheel; needed_wheels], tally: Tally? }
 
 spec fn Row.elects(self, sight: Sight, day: Day) -> Bool {
-  @tally is some(tally) and tally.day == day and tally.votes >= votes_to_win(sight)
+  @tally is some(tally) and tally.day == day and tally.votes >= limits.votes_to_win(sight)
 }
 
 // Returns a row for each panel.

@@ -23,10 +23,6 @@ pub const spare_wheels = wheel_count - needed_wheels
 
 pub type WheelCount = Int where 0 <= it <= wheel_count
 
-// The most nudged wheels in sight that can always be put right. A covered wheel costs one spare,
-// and a nudge costs two. It's negative if too few wheels are in sight, so that no day is within it.
-pub fn nudge_limit(covered: WheelCount) -> Int { (spare_wheels - covered).floor_div(2) }
-
 // The days from 0001-01-01, which is day 0, to 9999-12-31.
 pub const calendar_days = 3_652_059
 
@@ -195,16 +191,6 @@ pub fn Sight.covered_count(self) -> WheelCount { Wheel.all.count(wheel => @is_co
 
 pub fn Sight.wheels_in_sight(self) -> WheelCount { wheel_count - @covered_count() }
 
-pub fn Sight.has_too_few_wheels(self) -> Bool { @wheels_in_sight() < needed_wheels }
-
-pub fn Sight.nudge_limit(self) -> Int { nudge_limit(@covered_count()) }
-
-// The fewest nudges in sight that can pass for another day. That day can share three wheels with
-// the true one, and the reader forgives it as many more as the limit.
-pub fn Sight.nudges_to_fool(self) -> Int {
-  @wheels_in_sight() - (needed_wheels - 1) - @nudge_limit()
-}
-
 // The wheel is in sight, and isn't where this day would put it.
 pub fn Sight.is_against(self, wheel: Wheel, day: Day) -> Bool {
   @position(wheel) is some(tooth) and tooth != day % wheel.teeth
@@ -230,8 +216,6 @@ proof fn every_wheel_votes(sight: Sight, day: Day, first_wheels: WheelCount) {
 
   if first_wheels > 0 { every_wheel_votes(sight, day, first_wheels - 1) }
 }
-
-pub spec fn Sight.fits(self, day: Day) -> Bool { @wheels_against(day) <= @nudge_limit() }
 
 // How many teeth the wheel is ahead of where this day would put it, or behind if that's negative.
 // It goes the shorter way round, and forward on a tie. It's 0 for a covered wheel.

@@ -3,7 +3,7 @@ part of reader
 
 pub proof fn some_panel_is_untouched(sight: Sight) {
   claim every day: Day {
-    if sight.fits(day) {
+    if limits.fits(sight, day) {
       any panel in panels(sight) { panel.supports(sight, day) }
     }
   } by {
@@ -12,7 +12,7 @@ pub proof fn some_panel_is_untouched(sight: Sight) {
 }
 
 proof fn some_panel_supports(tested: PanelTable, sight: Sight, day: Day) {
-  require sight.fits(day)
+  require limits.fits(sight, day)
   claim any panel in tested.by_cover[covered_set(sight)] { panel.supports(sight, day) }
 
   // As sets, the covered and nudged wheels are within the limit, so the build has tried this case.
