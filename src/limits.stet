@@ -1,5 +1,6 @@
 // The reader's limits, which all come from how the six spare wheels are spent. A covered wheel
 // costs one spare, and a nudge costs two.
+import ./vote
 import ./wheels { Day, Sight, WheelCount, needed_wheels, spare_wheels }
 
 // The most nudged wheels in sight that can always be put right. It's negative if too few wheels are
@@ -20,4 +21,6 @@ pub fn nudges_to_fool(sight: Sight) -> Int {
   sight.wheels_in_sight() - (needed_wheels - 1) - nudge_limit(sight)
 }
 
-pub spec fn fits(sight: Sight, day: Day) -> Bool { sight.wheels_against(day) <= nudge_limit(sight) }
+pub spec fn fits(sight: Sight, day: Day) -> Bool {
+  vote.wheels_against(sight, day) <= nudge_limit(sight)
+}

@@ -4,6 +4,7 @@
 import ./distance
 import ./limits
 import ./reader { Reading }
+import ./vote
 import ./wheels { Day, Nudge, Orrery, Sight, Wheel, total_turn }
 
 pub proof fn untouched_reads_back(day: Day) {
@@ -88,7 +89,7 @@ spec fn nudged_wheels(sight: Sight, day: Day) -> Int {
 
 proof fn counts_agree(sight: Sight, day: Day) {
   claim covered_wheels(sight) == sight.covered_count()
-  claim nudged_wheels(sight, day) == sight.wheels_against(day)
+  claim nudged_wheels(sight, day) == vote.wheels_against(sight, day)
 }
 
 proof fn limits_agree(sight: Sight) {

@@ -8,6 +8,7 @@ part proofs/panels
 
 import ./distance
 import ./limits
+import ./vote
 import ./wheels { Day, Sight, Wheel, calendar_days, needed_wheels, spare_wheels, wheel_count }
 
 // A wheel is a culprit if its offset isn't 0. The offsets are in the order of `Wheel`.
@@ -28,7 +29,7 @@ pub fn read(sight: Sight) -> Reading? uses nothing {
 
   claim never panics
   claim terminates
-  claim Sight.wheels_against.calls.size <= 10  // It puts at most ten days to the vote.
+  claim vote.wheels_against.calls.size <= 10  // It puts at most ten days to the vote.
 
   day = try find_day(sight)
   var offsets = [0; wheel_count]
@@ -146,7 +147,7 @@ fn find_day(sight: Sight) -> Day? {
 inline fn first_winner(voting: [Panel], sight: Sight) -> Day? {
   limit = limits.nudge_limit(sight)
   for panel in voting {
-    if panel.proposal(sight) is some(day) and sight.wheels_against(day) <= limit {
+    if panel.proposal(sight) is some(day) and vote.wheels_against(sight, day) <= limit {
       proof distance.no_other_day_fits(sight, day)
       return day
     }

@@ -1,10 +1,10 @@
 // Puts the reader's findings into words.
 import unicode
 import ./calendar
+import ./explain
 import ./limits
 import ./reader { Reading }
 import ./trials { Score }
-import ./vote
 import ./wheels { Sight, Wheel, needed_wheels }
 
 pub fn position(sight: Sight, wheel: Wheel) -> Text {
@@ -103,7 +103,7 @@ pub fn working(sight: Sight) -> Text? {
   if limits.has_too_few_wheels(sight) { return none }
 
   var rows: List<List<Text>> = [["these four wheels", "point to", "wheels that agree"]]
-  for row in vote.count(sight) {
+  for row in explain.rows(sight) {
     names = row.wheels.map(wheel => wheel.title).join(" ")
     rows.push(match row.tally {
       some(tally) => [

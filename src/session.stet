@@ -6,6 +6,7 @@ import ./limits
 import ./picture
 import ./reader { Reading }
 import ./report
+import ./vote
 import ./wheels { Day, Nudge, Orrery, Placement, Wheel, last_tooth, total_turn }
 import ./words { Order }
 
@@ -66,7 +67,8 @@ pub fn Session.obey(edit self, order: Order) -> Text? {
 
   // Within the limit, a repair keeps the date, and leaves no wheel wrong or covered.
   claim if order is :repair
-      and 2 * (old @orrery).sight().wheels_against(old @day) + (old @orrery).sight().covered_count()
+      and 2 * vote.wheels_against((old @orrery).sight(), old @day)
+          + (old @orrery).sight().covered_count()
         <= 6 {
     @day == old @day and @orrery == Orrery.cranked_to(@day)
   }
@@ -150,7 +152,7 @@ pub fn setting_is_nudging(game: Session, placements: List<Placement>, nudges: Li
 pub fn Session.view(self) -> Text {
   sight = @orrery.sight()
   sky = picture.draw(sight, @day, @has_color)
-  nudged = sight.wheels_against(@day).with_noun("wheel")
+  nudged = vote.wheels_against(sight, @day).with_noun("wheel")
   covered = if sight.covered_count() == 0 { "" } else { " and {sight.covered_count()} covered" }
   "{sky}\nCranked to {calendar.date_of(@day)}, with {nudged} nudged{covered}."
 }

@@ -1,55 +1,24 @@
-// The whole vote, which `explain` shows. The reader itself stops at the first day that wins.
-import ./limits
-import ./reader { Panel }
-import ./wheels { Day, Sight, Wheel, needed_wheels }
+// Counts the wheels' votes on a day. A covered wheel has no vote.
+import ./wheels { Day, Sight, Wheel, WheelCount, wheel_count }
 
-// A day, and the number of wheels that agree with it.
-pub data Tally { day: Day, votes: Int }
+pub fn wheels_against(sight: Sight, day: Day) -> Int {
+  claim result == Wheel.all.count(wheel => sight.is_against(wheel, day))
+  claim sight.wheels_in_sight() - result
+    == Wheel.all.count(wheel => sight.position(wheel) == day % wheel.teeth)
 
-// There's no tally if the panel points beyond the calendar.
-pub data Row { wheels: [Wheel; needed_wheels], tally: Tally? }
-
-spec fn Row.elects(self, sight: Sight, day: Day) -> Bool {
-  @tally is some(tally) and tally.day == day and tally.votes >= limits.votes_to_win(sight)
+  proof every_wheel_votes(sight, day, wheel_count)
+  var count = sight.wheels_in_sight()
+  for wheel in Wheel.all { count -= Int(sight.agrees_with(wheel, day)) }
+  count
 }
 
-// Returns a row for each panel.
-pub fn count(sight: Sight) -> List<Row> {
-  // A day wins in some row exactly if it's the day that the reader names.
-  claim every day: Day {
-    result.any(row => row.elects(sight, day))
-      == (reader.read(sight) is some(reading) and reading.day == day)
-  }
+// Each wheel is either covered, against the day or for it.
+proof fn every_wheel_votes(sight: Sight, day: Day, first_wheels: WheelCount) {
+  claim Wheel.all[..first_wheels].count(wheel => sight.is_covered(wheel))
+      + Wheel.all[..first_wheels].count(wheel => sight.is_against(wheel, day))
+      + Wheel.all[..first_wheels].count(wheel => sight.position(wheel) == day % wheel.teeth)
+    == first_wheels
+  decreases first_wheels
 
-  claim every row in result {
-    if row.tally is some(tally) {
-      tally.votes == Wheel.all.count(wheel => sight.position(wheel) == tally.day % wheel.teeth)
-    }
-  }
-
-  // A row has a day exactly if that day puts the row's four wheels where they are.
-  claim every row in result {
-    every day: Day {
-      (row.tally is some(tally) and tally.day == day)
-        == every wheel in row.wheels { sight.position(wheel) == day % wheel.teeth }
-    }
-  }
-
-  proof reader.some_panel_is_untouched(sight)
-  reader.panels(sight).map(panel => row_of(panel, sight))
-}
-
-fn row_of(panel: Panel, sight: Sight) -> Row {
-  claim result.wheels == panel.wheels
-  claim every day: Day {
-    (result.tally is some(tally) and tally.day == day) == panel.supports(sight, day)
-  }
-
-  claim if result.tally is some(tally) {
-    tally.votes == sight.wheels_in_sight() - sight.wheels_against(tally.day)
-  }
-
-  tally = panel.proposal(sight)
-    .map(day => Tally { day, votes: sight.wheels_in_sight() - sight.wheels_against(day) })
-  Row { wheels: panel.wheels, tally }
+  if first_wheels > 0 { every_wheel_votes(sight, day, first_wheels - 1) }
 }

@@ -191,30 +191,14 @@ pub fn Sight.covered_count(self) -> WheelCount { Wheel.all.count(wheel => @is_co
 
 pub fn Sight.wheels_in_sight(self) -> WheelCount { wheel_count - @covered_count() }
 
+// The wheel is in sight, and is where this day would put it.
+pub fn Sight.agrees_with(self, wheel: Wheel, day: Day) -> Bool {
+  @positions[Int(wheel)] == day % wheel.teeth
+}
+
 // The wheel is in sight, and isn't where this day would put it.
 pub fn Sight.is_against(self, wheel: Wheel, day: Day) -> Bool {
   @position(wheel) is some(tooth) and tooth != day % wheel.teeth
-}
-
-pub fn Sight.wheels_against(self, day: Day) -> Int {
-  claim result == Wheel.all.count(wheel => @is_against(wheel, day))
-  claim @wheels_in_sight() - result
-    == Wheel.all.count(wheel => @position(wheel) == day % wheel.teeth)
-
-  proof every_wheel_votes(self, day, wheel_count)
-  var count = @wheels_in_sight()
-  for at, wheel in Wheel.all { count -= Int(@positions[at] == day % wheel.teeth) }
-  count
-}
-
-proof fn every_wheel_votes(sight: Sight, day: Day, first_wheels: WheelCount) {
-  claim Wheel.all[..first_wheels].count(wheel => sight.is_covered(wheel))
-      + Wheel.all[..first_wheels].count(wheel => sight.is_against(wheel, day))
-      + Wheel.all[..first_wheels].count(wheel => sight.position(wheel) == day % wheel.teeth)
-    == first_wheels
-  decreases first_wheels
-
-  if first_wheels > 0 { every_wheel_votes(sight, day, first_wheels - 1) }
 }
 
 // How many teeth the wheel is ahead of where this day would put it, or behind if that's negative.
