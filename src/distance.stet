@@ -1,7 +1,8 @@
 // Why nudges within the limit can't disguise a day: any two days differ on at least seven wheels.
 import ./limits
+import ./sight { Sight }
 import ./vote
-import ./wheels { Day, Sight, Wheel, wheel_count }
+import ./wheels { Day, Wheel, wheel_count }
 
 pub proof fn no_other_day_fits(sight: Sight, day: Day) {
   require limits.fits(sight, day)

@@ -1,8 +1,9 @@
 // The whole vote, which `explain` shows. The reader itself stops at the first day that wins.
 import ./limits
 import ./reader { Panel }
+import ./sight { Sight }
 import ./vote
-import ./wheels { Day, Sight, Wheel, needed_wheels }
+import ./wheels { Day, Wheel, needed_wheels }
 
 // A day, and the number of wheels that agree with it.
 pub data Tally { day: Day, votes: Int }

@@ -1,4 +1,5 @@
-import ./wheels { Nudge, Orrery, Wheel }
+import ./orrery { Nudge, Orrery }
+import ./wheels { Wheel }
 
 // Covers just these wheels. A generated Orrery nearly always has some covered, so tests also try it
 // with none.

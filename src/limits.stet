@@ -1,7 +1,8 @@
 // The reader's limits, which all come from how the six spare wheels are spent. A covered wheel
 // costs one spare, and a nudge costs two.
+import ./sight { Sight }
 import ./vote
-import ./wheels { Day, Sight, WheelCount, needed_wheels, spare_wheels }
+import ./wheels { Day, WheelCount, needed_wheels, spare_wheels }
 
 // The most nudged wheels in sight that can always be put right. It's negative if too few wheels are
 // in sight, so that no day is within it.

@@ -3,11 +3,13 @@ import cli
 import io
 import system
 import terminal
+import ./orrery { Orrery }
 import ./reader
 import ./report
 import ./session { Session }
+import ./sight { Sight }
 import ./trials { CoverCount, NudgeCount, Score }
-import ./wheels { Orrery, wheel_count }
+import ./wheels { wheel_count }
 import ./words { Mistake }
 
 // An orrery that keeps its date as remainders on ten wheels, and can tell which ones you nudged.
@@ -73,7 +75,7 @@ fn crank(date: Str, changes: [Text]) -> u8 {
     }
   }
 
-  Console.print(report.positions(orrery.sight()))
+  Console.print(report.positions(Sight.of(orrery)))
   0
 }
 

@@ -4,7 +4,8 @@
 // own ring of cells, so one planet can never hide another.
 import math { tau }
 import ./report
-import ./wheels { Day, Sight, Wheel, wheel_count }
+import ./sight { Sight }
+import ./wheels { Day, Wheel, wheel_count }
 
 // Cells are counted from the sun, with y going down.
 data Cell { x: Int, y: Int }

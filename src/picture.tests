@@ -1,5 +1,5 @@
 import ./helpers { with_covers }
-import ./wheels { Orrery }
+import ./orrery { Orrery }
 
 const three_nudges: [u8] = embed "golden/three_nudges.txt"
 const two_covers: [u8] = embed "golden/two_covers.txt"
@@ -9,7 +9,7 @@ test "draws the planets, where the nudged ones belong, and the key" {
   orrery.nudge(:mars, 9)
   orrery.nudge(:neptune, -20)
   orrery.nudge(:pluto, 1)
-  expect (draw(orrery.sight(), 718_997, false) + "\n").bytes == three_nudges
+  expect (draw(Sight.of(orrery), 718_997, false) + "\n").bytes == three_nudges
 }
 
 test "draws the wheels in sight beside two covered ones" {
@@ -18,7 +18,7 @@ test "draws the wheels in sight beside two covered ones" {
   orrery.nudge(:venus, -10)
   orrery.nudge(:mars, 3)
   orrery.nudge(:ceres, -1)
-  expect (draw(orrery.sight(), 718_997, false) + "\n").bytes == two_covers
+  expect (draw(Sight.of(orrery), 718_997, false) + "\n").bytes == two_covers
 }
 
 test "tooth 0 is at the top, and the teeth go clockwise" {
@@ -29,7 +29,7 @@ test "tooth 0 is at the top, and the teeth go clockwise" {
 }
 
 // The orrery as it is, or with nothing covered.
-fn each_sight(orrery: Orrery) -> Sight { each(orrery, with_covers(orrery, [])).sight() }
+fn each_sight(orrery: Orrery) -> Sight { Sight.of(each(orrery, with_covers(orrery, []))) }
 
 test "every planet in sight is visible, and the picture fits a terminal" (
   orrery: Orrery,
@@ -69,8 +69,8 @@ test "a covered wheel that's nudged has no planet, no () and no red" {
   var orrery = Orrery.cranked_to(718_997)
   orrery.cover([:venus])
   orrery.nudge(:venus, -10)
-  picture = draw(orrery.sight(), 718_997, false)
+  picture = draw(Sight.of(orrery), 718_997, false)
   expect picture.contains("   Venus    x of 43\n")
   expect picture.count("Ve") == 1 and not picture.contains("()")
-  expect not draw(orrery.sight(), 718_997, true).contains("\u{1b}[1;31m")
+  expect not draw(Sight.of(orrery), 718_997, true).contains("\u{1b}[1;31m")
 }

@@ -3,12 +3,14 @@
 // weaken them.
 import ./distance
 import ./limits
+import ./orrery { Nudge, Orrery, total_turn }
 import ./reader { Reading }
+import ./sight { Sight }
 import ./vote
-import ./wheels { Day, Nudge, Orrery, Sight, Wheel, total_turn }
+import ./wheels { Day, Wheel }
 
 pub proof fn untouched_reads_back(day: Day) {
-  claim reader.read(Orrery.cranked_to(day).sight()) == Reading { day, offsets: [0; 10] }
+  claim reader.read(Sight.of(Orrery.cranked_to(day))) == Reading { day, offsets: [0; 10] }
 }
 
 fn handed_back(day: Day, nudges: [Nudge], covers: [Wheel]) -> Sight {
@@ -25,7 +27,7 @@ fn handed_back(day: Day, nudges: [Nudge], covers: [Wheel]) -> Sight {
 
   var orrery = Orrery.cranked_to(day).after(nudges)
   orrery.cover(covers)
-  orrery.sight()
+  Sight.of(orrery)
 }
 
 spec fn is_moved_in_sight(wheel: Wheel, nudges: [Nudge], covers: [Wheel]) -> Bool {
@@ -130,6 +132,6 @@ pub proof fn fewer_nudges_never_fool_it(sight: Sight, day: Day) {
 pub proof fn only_the_positions_in_sight_matter(a: Orrery, b: Orrery) {
   require a.covered == b.covered
   require every at in 0..10 { a.covered[at] or a.positions[at] == b.positions[at] }
-  claim a.sight() == b.sight()
-  claim reader.read(a.sight()) == reader.read(b.sight())
+  claim Sight.of(a) == Sight.of(b)
+  claim reader.read(Sight.of(a)) == reader.read(Sight.of(b))
 }

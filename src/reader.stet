@@ -8,8 +8,9 @@ part proofs/panels
 
 import ./distance
 import ./limits
+import ./sight { Sight }
 import ./vote
-import ./wheels { Day, Sight, Wheel, calendar_days, needed_wheels, spare_wheels, wheel_count }
+import ./wheels { Day, Wheel, calendar_days, needed_wheels, spare_wheels, wheel_count }
 
 // A wheel is a culprit if its offset isn't 0. The offsets are in the order of `Wheel`.
 pub data Reading { day: Day, offsets: [Int; wheel_count] }

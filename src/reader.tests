@@ -1,7 +1,8 @@
 import random
 import /test/wheel_sets { every_wheel_set, wheels_in }
 import ./helpers { with_covers }
-import ./wheels { Orrery, calendar_days }
+import ./orrery { Orrery }
+import ./wheels { calendar_days }
 
 // The plain version, written from the spec's words with its own numbers. It shares no code with the
 // reader: it tries every four wheels, and sieves for their day without any weights.
@@ -39,7 +40,7 @@ fn plain_find_day(orrery: Orrery) -> Int? {
 }
 
 fn expect_plain_answer(orrery: Orrery) {
-  expect find_day(orrery.sight()).map(day => Int(day)) == plain_find_day(orrery)
+  expect find_day(Sight.of(orrery)).map(day => Int(day)) == plain_find_day(orrery)
 }
 
 // Moves each of these wheels to where the number would put it.
@@ -48,7 +49,7 @@ fn drag_toward(edit orrery: Orrery, number: Int, chosen: [Wheel]) {
 }
 
 test "there are only ten panels, and one of them avoids any three wheels" {
-  all_panels = panels(Orrery.cranked_to(0).sight())
+  all_panels = panels(Sight.of(Orrery.cranked_to(0)))
   expect all_panels.size == 10
   for a in Wheel.all {
     for b in Wheel.all {
@@ -75,7 +76,7 @@ test "each weight counts on its own wheel alone, and their sum can't overflow" {
 }
 
 test "an untouched orrery reads back its day" (day: Day) {
-  expect read(Orrery.cranked_to(day).sight()) == Reading { day, offsets: [0; 10] }
+  expect read(Sight.of(Orrery.cranked_to(day))) == Reading { day, offsets: [0; 10] }
 }
 
 test "the reading is exact whichever three wheels or fewer are nudged" (day: Day, seed: Int) {
@@ -91,7 +92,7 @@ test "the reading is exact whichever three wheels or fewer are nudged" (day: Day
       orrery.nudge(wheel, offsets[Int(wheel)])
     }
 
-    expect read(orrery.sight()) == Reading { day, offsets }
+    expect read(Sight.of(orrery)) == Reading { day, offsets }
   }
 }
 
@@ -103,7 +104,7 @@ test "whichever wheels are covered, it reads nudges up to the limit, and not one
     var spares_spent = covers.size
     rng.shuffle(edit order)
     for wheel in order {
-      expect (read(orrery.sight()) == truth) == (spares_spent <= 6)
+      expect (read(Sight.of(orrery)) == truth) == (spares_spent <= 6)
 
       teeth = 1 + rng.below(20)
       orrery.nudge(wheel, teeth)
@@ -135,14 +136,14 @@ test "agrees with the plain version when two days compete" (day: Day, rival: Day
 test "a number just outside the calendar isn't a day, though every wheel supports it" {
   var orrery = Orrery.cranked_to(0)
   drag_toward(edit orrery, each(-1, calendar_days), Wheel.all)
-  expect find_day(orrery.sight()) is none
+  expect find_day(Sight.of(orrery)) is none
 }
 
 test "between the two closest days, the fourth nudge tips the answer" {
   rival = 41 * 43 * 45  // The first three wheels can't tell this from day 0.
   var orrery = Orrery.cranked_to(0)
   drag_toward(edit orrery, rival, [:uranus, :neptune, :pluto])
-  expect find_day(orrery.sight()) == 0
+  expect find_day(Sight.of(orrery)) == 0
   drag_toward(edit orrery, rival, [:saturn])
-  expect find_day(orrery.sight()) == rival
+  expect find_day(Sight.of(orrery)) == rival
 }

@@ -4,8 +4,9 @@ import ./calendar
 import ./explain
 import ./limits
 import ./reader { Reading }
+import ./sight { Sight }
 import ./trials { Score }
-import ./wheels { Sight, Wheel, needed_wheels }
+import ./wheels { Wheel, needed_wheels }
 
 pub fn position(sight: Sight, wheel: Wheel) -> Text {
   if sight.position(wheel) is some(tooth) { "{tooth}" } else { "x" }

@@ -2,8 +2,9 @@
 import random
 import /test/wheel_sets { every_wheel_set }
 import ./helpers { walk, with_covers }
+import ./orrery { Orrery, Placement }
 import ./reader
-import ./wheels { Day, Orrery, Placement }
+import ./wheels { Day }
 
 // Sieves for the first day, in the calendar or after it, that puts these wheels where they are.
 fn first_day_shown(orrery: Orrery, titles: [Str]) -> Int {
@@ -33,8 +34,8 @@ fn expected_rows(in_sight: [Wheel]) -> List<Text> {
 // Returns whether a date won.
 fn check_table(orrery: Orrery) -> Bool {
   in_sight = Wheel.all.filter(wheel => not orrery.is_covered(wheel))
-  said = verdict(orrery.sight(), reader.read(orrery.sight()))
-  table_text = working(orrery.sight()) else {
+  said = verdict(Sight.of(orrery), reader.read(Sight.of(orrery)))
+  table_text = working(Sight.of(orrery)) else {
     expect in_sight.size < 4 and said.starts_with("Too few wheels")
     return false
   }
@@ -113,7 +114,7 @@ test "set words each move from any tooth to any other" {
       for to in 0..wheel.teeth {
         before.set([Placement { wheel, tooth: from }])
         after.set([Placement { wheel, tooth: to }])
-        expect moves(before.sight(), after.sight(), [wheel]) == "\n{walk(wheel, from, to).1}"
+        expect moves(Sight.of(before), Sight.of(after), [wheel]) == "\n{walk(wheel, from, to).1}"
       }
     }
   }

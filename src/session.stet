@@ -3,11 +3,13 @@ part proofs/secrecy
 
 import ./calendar
 import ./limits
+import ./orrery { Nudge, Orrery, Placement, last_tooth, total_turn }
 import ./picture
 import ./reader { Reading }
 import ./report
+import ./sight { Sight }
 import ./vote
-import ./wheels { Day, Nudge, Orrery, Placement, Wheel, last_tooth, total_turn }
+import ./wheels { Day, Wheel }
 import ./words { Order }
 
 // `day` is the player's secret. It's used to judge a reading, and the reader never gets it.
@@ -42,7 +44,7 @@ pub fn Session.obey(edit self, order: Order) -> Text? {
     :set(placements) => @day == old @day and is_after_setting(@orrery, old @orrery, placements)
     :cover(wheels) => @day == old @day and is_after_covering(@orrery, old @orrery, wheels)
     :uncover(wheels) => @day == old @day and is_after_uncovering(@orrery, old @orrery, wheels)
-    :repair => match reader.read((old @orrery).sight()) {
+    :repair => match reader.read(Sight.of(old @orrery)) {
       some(reading) => @day == reading.day and @orrery == Orrery.cranked_to(reading.day)
       none => self == old self
     }
@@ -54,8 +56,8 @@ pub fn Session.obey(edit self, order: Order) -> Text? {
     :crank(_) | :nudge(_) | :cover(_) | :uncover(_) | :show => result == @view()
     :set(placements) => result
       == @view() + report.moves(
-        (old @orrery).sight(),
-        @orrery.sight(),
+        Sight.of(old @orrery),
+        Sight.of(@orrery),
         placements.map(placement => placement.wheel),
       )
     :read => result == @hand_back()
@@ -67,8 +69,8 @@ pub fn Session.obey(edit self, order: Order) -> Text? {
 
   // Within the limit, a repair keeps the date, and leaves no wheel wrong or covered.
   claim if order is :repair
-      and 2 * vote.wheels_against((old @orrery).sight(), old @day)
-          + (old @orrery).sight().covered_count()
+      and 2 * vote.wheels_against(Sight.of(old @orrery), old @day)
+          + Sight.of(old @orrery).covered_count()
         <= 6 {
     @day == old @day and @orrery == Orrery.cranked_to(@day)
   }
@@ -80,8 +82,8 @@ pub fn Session.obey(edit self, order: Order) -> Text? {
         reply == "{@view()}\nYou fooled it! The date was really {calendar.date_of(old @day)}."
       } else {
         reply
-          == if reader.read((old @orrery).sight()) is none {
-            report.verdict(@orrery.sight(), none)
+          == if reader.read(Sight.of(old @orrery)) is none {
+            report.verdict(Sight.of(@orrery), none)
           } else {
             @view()
           }
@@ -150,7 +152,7 @@ pub fn setting_is_nudging(game: Session, placements: List<Placement>, nudges: Li
 }
 
 pub fn Session.view(self) -> Text {
-  sight = @orrery.sight()
+  sight = Sight.of(@orrery)
   sky = picture.draw(sight, @day, @has_color)
   nudged = vote.wheels_against(sight, @day).with_noun("wheel")
   covered = if sight.covered_count() == 0 { "" } else { " and {sight.covered_count()} covered" }
@@ -164,9 +166,9 @@ fn Session.crank(edit self, day: Day) -> Text {
 }
 
 fn Session.set(edit self, placements: [Placement]) -> Text {
-  before = @orrery.sight()
+  before = Sight.of(@orrery)
   @orrery.set(placements)
-  @view() + report.moves(before, @orrery.sight(), placements.map(placement => placement.wheel))
+  @view() + report.moves(before, Sight.of(@orrery), placements.map(placement => placement.wheel))
 }
 
 fn Session.cover(edit self, wheels: [Wheel]) -> Text {
@@ -180,12 +182,12 @@ fn Session.uncover(edit self, wheels: [Wheel]) -> Text {
 }
 
 fn Session.explanation(self) -> Text {
-  report.working(@orrery.sight()) else report.verdict(@orrery.sight(), none)
+  report.working(Sight.of(@orrery)) else report.verdict(Sight.of(@orrery), none)
 }
 
 fn Session.hand_back(self) -> Text {
-  found = reader.read(@orrery.sight())
-  "{report.verdict(@orrery.sight(), found)}\n{@judgment(found)}"
+  found = reader.read(Sight.of(@orrery))
+  "{report.verdict(Sight.of(@orrery), found)}\n{@judgment(found)}"
 }
 
 fn Session.judgment(self, found: Reading?) -> Text {
@@ -193,7 +195,7 @@ fn Session.judgment(self, found: Reading?) -> Text {
     none => "It's stumped, but it isn't fooled."
     some(reading) if reading.day != @day => fooled_line(@day)
     some(_) => {
-      fewest = limits.nudges_to_fool(@orrery.sight()).with_noun("wheel")
+      fewest = limits.nudges_to_fool(Sight.of(@orrery)).with_noun("wheel")
       "It's right. It takes {fewest} to fool it, if you can find how."
     }
   }
@@ -205,8 +207,8 @@ fn fooled_line(true_day: Day) -> Text {
 
 // A fooled orrery repairs itself to the wrong day, which is its day from then on.
 fn Session.repair(edit self) -> Text {
-  found = reader.read(@orrery.sight())
-  reading = found else return report.verdict(@orrery.sight(), found)
+  found = reader.read(Sight.of(@orrery))
+  reading = found else return report.verdict(Sight.of(@orrery), found)
   true_day = @day
   view = @crank(reading.day)
   if reading.day == true_day { view } else { "{view}\n{fooled_line(true_day)}" }

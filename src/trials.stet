@@ -1,8 +1,10 @@
 // Tampers with orreries at random, and scores the reader against what was really done.
 import random
 import ./limits
+import ./orrery { Orrery }
 import ./reader { Reading }
-import ./wheels { Orrery, Sight, Wheel, calendar_days, spare_wheels, wheel_count }
+import ./sight { Sight }
+import ./wheels { Wheel, calendar_days, spare_wheels, wheel_count }
 
 pub type NudgeCount = Int where 0 <= it <= wheel_count
 pub type CoverCount = Int where 0 <= it <= spare_wheels
@@ -95,7 +97,7 @@ fn tampered(edit rng: random.Rng, nudged: NudgeCount, covered: CoverCount) -> (S
     truth.offsets[Int(wheel)] = teeth
   }
 
-  (orrery.sight(), truth)
+  (Sight.of(orrery), truth)
 }
 
 // Picks any other tooth, and returns the shorter way to it.

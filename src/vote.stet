@@ -1,5 +1,6 @@
 // Counts the wheels' votes on a day. A covered wheel has no vote.
-import ./wheels { Day, Sight, Wheel, WheelCount, wheel_count }
+import ./sight { Sight }
+import ./wheels { Day, Wheel, WheelCount, wheel_count }
 
 pub fn wheels_against(sight: Sight, day: Day) -> Int {
   claim result == Wheel.all.count(wheel => sight.is_against(wheel, day))

@@ -1,6 +1,8 @@
 // Reads what the user types. The words are checked here, and nowhere else.
 import ./calendar
-import ./wheels { Day, Nudge, Placement, Sight, Wheel, wheel_count }
+import ./orrery { Nudge, Placement }
+import ./sight { Sight }
+import ./wheels { Day, Wheel, wheel_count }
 
 // A line of the game.
 pub type Order =

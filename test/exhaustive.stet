@@ -1,12 +1,14 @@
 // Sweeps that are too long for an unoptimized test. The proofs cover these cases in the source, and
 // this tries them on optimized machine code.
+import /src/orrery { Orrery }
 import /src/reader { Reading }
-import /src/wheels { Day, Orrery, Wheel, calendar_days, wheel_count }
+import /src/sight { Sight }
+import /src/wheels { Day, Wheel, calendar_days, wheel_count }
 import ./wheel_sets { every_wheel_set }
 
 fn check_every_day() {
   for day in 0..calendar_days {
-    sight = Orrery.cranked_to(day).sight()
+    sight = Sight.of(Orrery.cranked_to(day))
     if reader.read(sight) != (Reading { day, offsets: [0; wheel_count] }) {
       panic("day {day} doesn't read back")
     }
@@ -20,7 +22,7 @@ fn check_every_day() {
 // Checks this orrery, and each way to nudge up to `more` of the wheels in sight from `first_wheel`
 // on. Returns the number of orreries that it checked.
 fn check_nudges(orrery: Orrery, expected: Reading, first_wheel: Int, more: Int) -> Int {
-  if reader.read(orrery.sight()) != expected {
+  if reader.read(Sight.of(orrery)) != expected {
     panic("day {expected.day} with {expected.offsets} is misread, under {orrery.covered}")
   }
 

@@ -2,8 +2,9 @@
 import server/scenarios { run_command }
 import /src/helpers { FewNudges }
 import /src/main { with_tool }
+import /src/orrery { Nudge, Placement }
 import /src/session { Session }
-import /src/wheels { Nudge, Placement, Wheel }
+import /src/wheels { Wheel }
 import /src/words { Order }
 import ./playing { enter, words_of_game }
 

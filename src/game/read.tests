@@ -4,6 +4,7 @@ import /src/main { with_tool }
 import /src/reader
 import /src/report
 import /src/session { Session }
+import /src/sight { Sight }
 import /src/wheels { Wheel }
 import /test/wheel_sets { every_wheel_set }
 import ./playing { enter, words_of_game }
@@ -21,7 +22,7 @@ test "the game says whether the reader was right, stumped or fooled" {
   _ = enter(edit game, "crank 2027-01-06")
   _ = enter(edit game, "nudge {nudges}")
   expect enter(edit game, "read")
-    == "{report.verdict(game.orrery.sight(), reader.read(game.orrery.sight()))}\n{judgment}"
+    == "{report.verdict(Sight.of(game.orrery), reader.read(Sight.of(game.orrery)))}\n{judgment}"
 }
 
 test "whichever wheels are covered, it can be fooled by as few as it says" {

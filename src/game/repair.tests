@@ -2,8 +2,9 @@ import time
 import server/scenarios
 import /src/helpers { FewNudges }
 import /src/main { with_tool }
+import /src/orrery { Nudge }
 import /src/session { Session }
-import /src/wheels { Day, Nudge, Wheel }
+import /src/wheels { Day, Wheel }
 import ./playing { enter, words_of_game }
 
 test "read leaves the wheels alone, and repair puts them right" {

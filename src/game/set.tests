@@ -1,8 +1,9 @@
 import server/scenarios { run_command }
 import /src/helpers { walk }
 import /src/main { with_tool }
+import /src/orrery { Nudge, Placement }
 import /src/session { Session }
-import /src/wheels { Nudge, Placement, Wheel }
+import /src/wheels { Wheel }
 import ./playing { enter, words_of_game }
 
 test "set leaves the game as nudging to those teeth does, and the last tooth counts" {

@@ -15,11 +15,11 @@ pub fn covered_wheels_stay_secret(a: Session, b: Session, order: Order) -> Bool 
   var first = copy a, second = copy b
   (first_reply, second_reply) = (first.obey(order), second.obey(order))
   prove every wheel: Wheel {
-    a.orrery.sight().position(wheel) == b.orrery.sight().position(wheel)
+    Sight.of(a.orrery).position(wheel) == Sight.of(b.orrery).position(wheel)
   }
 
   prove every wheel: Wheel {
-    first.orrery.sight().position(wheel) == second.orrery.sight().position(wheel)
+    Sight.of(first.orrery).position(wheel) == Sight.of(second.orrery).position(wheel)
   }
 
   proof same_words(first, second)
@@ -35,5 +35,7 @@ proof fn same_words(a: Session, b: Session) {
 }
 
 fn Session.looks_like(self, other: Session) -> Bool {
-  @day == other.day and @has_color == other.has_color and @orrery.sight() == other.orrery.sight()
+  @day == other.day
+    and @has_color == other.has_color
+    and Sight.of(@orrery) == Sight.of(other.orrery)
 }
