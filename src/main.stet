@@ -4,12 +4,14 @@ import io
 import system
 import terminal
 import ./orrery { Orrery }
+import ./phrases
 import ./reader
 import ./report
+import ./scoreboard
 import ./session { Session }
 import ./sight { Sight }
 import ./trials { CoverCount, NudgeCount, Score }
-import ./wheels { wheel_count }
+import ./wheels { Wheel, wheel_count }
 import ./words { Mistake }
 
 // An orrery that keeps its date as remainders on ten wheels, and can tell which ones you nudged.
@@ -75,7 +77,8 @@ fn crank(date: Str, changes: [Text]) -> u8 {
     }
   }
 
-  Console.print(report.positions(Sight.of(orrery)))
+  sight = Sight.of(orrery)
+  Console.print(Wheel.all.map(wheel => phrases.position(sight, wheel)).join(" "))
   0
 }
 
@@ -100,7 +103,7 @@ fn run_trials(
 ) -> u8 {
   // It doesn't return if its table has a misread tampering that costs at most the six spares.
   claim if succeeds {
-    every report.scoreboard(shown) returned _ {
+    every scoreboard.draw(shown) returned _ {
       every row in shown {
         2 * row.nudged + options.covered > 6 or row.no_date + row.fooled == 0
       }
@@ -116,11 +119,8 @@ fn run_trials(
   start = Clock.monotonic()
   scores = experiment(options.count, nudge_counts, options.covered, seed)
   seconds = (Clock.monotonic() - start).float_seconds()
-  Console.print(report.scoreboard(scores))
-  covered = if options.covered == 0 { "" } else { " and {options.covered} covered" }
-  Console.print(
-    "{options.count.with_noun("trial")} in {seconds.to_fixed(3)} s, with seed {seed}{covered}."
-  )
+  Console.print(scoreboard.draw(scores))
+  Console.print(scoreboard.summary(options.count, seconds, seed, options.covered))
   if scores.any(score => score.breaks_guarantee(options.covered)) {
     panic("a trial within the limit was misread")
   }
@@ -130,7 +130,7 @@ fn run_trials(
 
 fn run(command: Command) -> u8 {
   // The table that's shown is the real experiment's.
-  claim before report.scoreboard(shown) { last trials.run returned scores and scores == shown }
+  claim before scoreboard.draw(shown) { last trials.run returned scores and scores == shown }
 
   match command {
     :play => play()

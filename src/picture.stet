@@ -3,7 +3,7 @@
 // The sky is a grid of cells that are two characters wide, and so about square. Each wheel has its
 // own ring of cells, so one planet can never hide another.
 import math { tau }
-import ./report
+import ./phrases
 import ./sight { Sight }
 import ./wheels { Day, Wheel, wheel_count }
 
@@ -60,7 +60,7 @@ fn ink_for(offset: Int) -> Ink {
 fn key_line(sight: Sight, wheel: Wheel, day: Day, has_color: Bool) -> Text {
   offset = sight.offset(wheel, day)
   name = ink_for(offset).paint(wheel.title.pad_end(7), has_color)
-  line = "{name} {report.position(sight, wheel).pad_start(2)} of {wheel.teeth}"
+  line = "{name} {phrases.position(sight, wheel).pad_start(2)} of {wheel.teeth}"
   if offset == 0 { line } else { "{line}  nudged {if offset > 0 { "+" } else { "" }}{offset}" }
 }
 

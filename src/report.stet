@@ -3,16 +3,10 @@ import unicode
 import ./calendar
 import ./explain
 import ./limits
+import ./phrases
 import ./reader { Reading }
 import ./sight { Sight }
-import ./trials { Score }
 import ./wheels { Wheel, needed_wheels }
-
-pub fn position(sight: Sight, wheel: Wheel) -> Text {
-  if sight.position(wheel) is some(tooth) { "{tooth}" } else { "x" }
-}
-
-pub fn positions(sight: Sight) -> Text { Wheel.all.map(wheel => position(sight, wheel)).join(" ") }
 
 pub fn verdict(sight: Sight, found: Reading?) -> Text {
   claim match found {
@@ -47,7 +41,7 @@ pub fn verdict(sight: Sight, found: Reading?) -> Text {
     if sight.is_covered(wheel) {
       text.add("\n  {wheel.title} is covered, and belongs at {reading.day % wheel.teeth}.")
     } else if reading.offsets[at] != 0 {
-      text.add("\n  {wheel.title} was nudged {movement(reading.offsets[at])}.")
+      text.add("\n  {wheel.title} was nudged {phrases.movement(reading.offsets[at])}.")
     }
   }
 
@@ -88,15 +82,11 @@ fn move_line(before: Sight, after: Sight, wheel: Wheel) -> Text {
   match (before.position(wheel), after.position(wheel)) {
     (some(from), some(to)) if from == to => "{wheel.title} was already at {to}."
     (some(from), some(to)) => {
-      "{wheel.title} moved {movement(wheel.shorter_turn(from, to))}, from {from} to {to}."
+      "{wheel.title} moved {phrases.movement(wheel.shorter_turn(from, to))}, from {from} to {to}."
     }
     // Even "was already at" would tell where a covered wheel stands.
     else => "{wheel.title} is covered, so its move isn't shown."
   }
-}
-
-fn movement(offset: Int) -> Text {
-  "{offset.abs().with_noun("tooth", "teeth")} {if offset > 0 { "forward" } else { "back" }}"
 }
 
 // Shows the vote. Returns none if too few wheels are in sight to hold one.
@@ -120,13 +110,3 @@ pub fn working(sight: Sight) -> Text? {
 }
 
 fn bar(votes: Int, marks: Int) -> Text { "{"#".repeat(votes).pad_end(marks, '.')} {votes}" }
-
-pub fn scoreboard(scores: [Score]) -> Text {
-  var rows: List<List<Text>> = [["nudged", "trials", "exact", "no date fits", "fooled"]]
-  for score in scores {
-    counts = [score.nudged, score.total(), score.exact, score.no_date, score.fooled]
-    rows.push(counts.map(count => count.with_commas()))
-  }
-
-  unicode.format_table(rows, [unicode.Align.right; 5]).trim_end()
-}

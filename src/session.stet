@@ -4,6 +4,7 @@ part proofs/secrecy
 import ./calendar
 import ./limits
 import ./orrery { Nudge, Orrery, Placement, last_tooth, total_turn }
+import ./phrases
 import ./picture
 import ./reader { Reading }
 import ./report
@@ -155,8 +156,8 @@ pub fn Session.view(self) -> Text {
   sight = Sight.of(@orrery)
   sky = picture.draw(sight, @day, @has_color)
   nudged = vote.wheels_against(sight, @day).with_noun("wheel")
-  covered = if sight.covered_count() == 0 { "" } else { " and {sight.covered_count()} covered" }
-  "{sky}\nCranked to {calendar.date_of(@day)}, with {nudged} nudged{covered}."
+  and_covered = phrases.and_covered(sight.covered_count())
+  "{sky}\nCranked to {calendar.date_of(@day)}, with {nudged} nudged{and_covered}."
 }
 
 fn Session.crank(edit self, day: Day) -> Text {
