@@ -6,6 +6,7 @@ import terminal
 import ./orrery { Orrery }
 import ./phrases
 import ./reader
+import ./replies
 import ./report
 import ./scoreboard
 import ./session { Session }
@@ -51,7 +52,7 @@ fn complain(mistake: Mistake) {
 fn play() -> u8 {
   var game = Session(has_color: terminal.palette(:output) is :ansi16 | :ansi256 | :true_color)
   is_interactive = Terminal.is_terminal(:input)
-  if is_interactive { Console.print("{game.view()}\n{session.greeting}") }
+  if is_interactive { Console.print("{game.view()}\n{replies.greeting}") }
 
   loop {
     if is_interactive { io.write_stdout("> ") }

@@ -67,28 +67,6 @@ fn voters(sight: Sight) -> Text {
   "{sight.wheels_in_sight()} wheels{if sight.covered_count() == 0 { "" } else { " in sight" }}"
 }
 
-// Gives each of these wheels a line, in wheel order, on what became of it. Each line starts with a
-// line break.
-pub fn moves(before: Sight, after: Sight, named: [Wheel]) -> Text {
-  var text = ""
-  for wheel in Wheel.all {
-    if named.has(wheel) { text.add("\n{move_line(before, after, wheel)}") }
-  }
-
-  text
-}
-
-fn move_line(before: Sight, after: Sight, wheel: Wheel) -> Text {
-  match (before.position(wheel), after.position(wheel)) {
-    (some(from), some(to)) if from == to => "{wheel.title} was already at {to}."
-    (some(from), some(to)) => {
-      "{wheel.title} moved {phrases.movement(wheel.shorter_turn(from, to))}, from {from} to {to}."
-    }
-    // Even "was already at" would tell where a covered wheel stands.
-    else => "{wheel.title} is covered, so its move isn't shown."
-  }
-}
-
 // Shows the vote. Returns none if too few wheels are in sight to hold one.
 pub fn working(sight: Sight) -> Text? {
   if limits.has_too_few_wheels(sight) { return none }

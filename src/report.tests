@@ -1,8 +1,8 @@
 // These read the printed words back, since the proofs stop at the values that they're made from.
 import random
 import /test/wheel_sets { every_wheel_set }
-import ./helpers { walk, with_covers }
-import ./orrery { Orrery, Placement }
+import ./helpers { with_covers }
+import ./orrery { Orrery }
 import ./reader
 import ./wheels { Day }
 
@@ -104,18 +104,5 @@ test "the table and the verdict agree on each split between the two closest days
     var orrery = Orrery.cranked_to(0)
     for wheel in chosen { orrery.nudge(wheel, 41 * 43 * 45) }
     expect check_table(orrery)
-  }
-}
-
-test "set words each move from any tooth to any other" {
-  for wheel in Wheel.all {
-    var before = Orrery.cranked_to(0), after = Orrery.cranked_to(0)
-    for from in 0..wheel.teeth {
-      for to in 0..wheel.teeth {
-        before.set([Placement { wheel, tooth: from }])
-        after.set([Placement { wheel, tooth: to }])
-        expect moves(Sight.of(before), Sight.of(after), [wheel]) == "\n{walk(wheel, from, to).1}"
-      }
-    }
   }
 }

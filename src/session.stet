@@ -2,11 +2,9 @@
 part proofs/secrecy
 
 import ./calendar
-import ./limits
 import ./orrery { Nudge, Orrery, Placement, last_tooth, total_turn }
-import ./phrases
-import ./picture
 import ./reader { Reading }
+import ./replies
 import ./report
 import ./sight { Sight }
 import ./vote
@@ -17,21 +15,6 @@ import ./words { Order }
 pub type Session { day: Day, pub readonly orrery: Orrery, has_color: Bool }
 
 const opening_day: Day = 718_997  // 1969-07-20
-
-pub const greeting = "Try \"nudge mars+3 venus-10\" and then \"read\", or ask for \"help\"."
-
-const help = """
-  crank 1969-07-20       uncover every wheel, and turn it to a date
-  nudge mars+3 venus-10  move single wheels by some teeth
-  set mars=41 venus=27   turn single wheels straight to a tooth
-  cover venus pluto      hide wheels, at one spare each, where a nudge costs two
-  uncover venus          bring them back into sight
-  read                   hand it back, to find the date and the culprits
-  explain                see how it works that out
-  repair                 let it put its wheels right
-  show                   draw it again, with () where a nudged wheel belongs
-  quit
-  """
 
 pub fn Session.new(has_color: Bool = false) -> Session {
   Session { day: opening_day, orrery: Orrery.cranked_to(opening_day), has_color }
@@ -55,15 +38,15 @@ pub fn Session.obey(edit self, order: Order) -> Text? {
   claim @has_color == old @has_color
   claim match order {
     :crank(_) | :nudge(_) | :cover(_) | :uncover(_) | :show => result == @view()
-    :set(placements) => result
-      == @view() + report.moves(
-        Sight.of(old @orrery),
-        Sight.of(@orrery),
-        placements.map(placement => placement.wheel),
-      )
-    :read => result == @hand_back()
-    :explain => result == @explanation()
-    :help => result == help
+    :set(placements) => result == replies.with_moves(
+      @view(),
+      Sight.of(old @orrery),
+      @sight(),
+      placements.map(placement => placement.wheel),
+    )
+    :read => result == replies.judged_verdict(@sight(), @day)
+    :explain => result == replies.explanation(@sight())
+    :help => result == replies.help
     :quit => result is none
     :repair => true  // The claims below give its reply.
   }
@@ -84,7 +67,7 @@ pub fn Session.obey(edit self, order: Order) -> Text? {
       } else {
         reply
           == if reader.read(Sight.of(old @orrery)) is none {
-            report.verdict(Sight.of(@orrery), none)
+            report.verdict(@sight(), none)
           } else {
             @view()
           }
@@ -106,11 +89,11 @@ pub fn Session.obey(edit self, order: Order) -> Text? {
     :set(placements) => @set(placements)
     :cover(wheels) => @cover(wheels)
     :uncover(wheels) => @uncover(wheels)
-    :read => @hand_back()
-    :explain => @explanation()
+    :read => replies.judged_verdict(@sight(), @day)
+    :explain => replies.explanation(@sight())
     :repair => @repair()
     :show => @view()
-    :help => help
+    :help => replies.help
     :quit => none
   }
 }
@@ -152,13 +135,9 @@ pub fn setting_is_nudging(game: Session, placements: List<Placement>, nudges: Li
   set == nudged
 }
 
-pub fn Session.view(self) -> Text {
-  sight = Sight.of(@orrery)
-  sky = picture.draw(sight, @day, @has_color)
-  nudged = vote.wheels_against(sight, @day).with_noun("wheel")
-  and_covered = phrases.and_covered(sight.covered_count())
-  "{sky}\nCranked to {calendar.date_of(@day)}, with {nudged} nudged{and_covered}."
-}
+pub fn Session.view(self) -> Text { replies.view(@sight(), @day, @has_color) }
+
+fn Session.sight(self) -> Sight { Sight.of(@orrery) }
 
 fn Session.crank(edit self, day: Day) -> Text {
   @day = day
@@ -167,9 +146,9 @@ fn Session.crank(edit self, day: Day) -> Text {
 }
 
 fn Session.set(edit self, placements: [Placement]) -> Text {
-  before = Sight.of(@orrery)
+  before = @sight()
   @orrery.set(placements)
-  @view() + report.moves(before, Sight.of(@orrery), placements.map(placement => placement.wheel))
+  replies.with_moves(@view(), before, @sight(), placements.map(placement => placement.wheel))
 }
 
 fn Session.cover(edit self, wheels: [Wheel]) -> Text {
@@ -182,35 +161,11 @@ fn Session.uncover(edit self, wheels: [Wheel]) -> Text {
   @view()
 }
 
-fn Session.explanation(self) -> Text {
-  report.working(Sight.of(@orrery)) else report.verdict(Sight.of(@orrery), none)
-}
-
-fn Session.hand_back(self) -> Text {
-  found = reader.read(Sight.of(@orrery))
-  "{report.verdict(Sight.of(@orrery), found)}\n{@judgment(found)}"
-}
-
-fn Session.judgment(self, found: Reading?) -> Text {
-  match found {
-    none => "It's stumped, but it isn't fooled."
-    some(reading) if reading.day != @day => fooled_line(@day)
-    some(_) => {
-      fewest = limits.nudges_to_fool(Sight.of(@orrery)).with_noun("wheel")
-      "It's right. It takes {fewest} to fool it, if you can find how."
-    }
-  }
-}
-
-fn fooled_line(true_day: Day) -> Text {
-  "You fooled it! The date was really {calendar.date_of(true_day)}."
-}
-
 // A fooled orrery repairs itself to the wrong day, which is its day from then on.
 fn Session.repair(edit self) -> Text {
-  found = reader.read(Sight.of(@orrery))
-  reading = found else return report.verdict(Sight.of(@orrery), found)
+  found = reader.read(@sight())
+  reading = found else return report.verdict(@sight(), found)
   true_day = @day
   view = @crank(reading.day)
-  if reading.day == true_day { view } else { "{view}\n{fooled_line(true_day)}" }
+  if reading.day == true_day { view } else { "{view}\n{replies.fooled_line(true_day)}" }
 }

@@ -14,12 +14,10 @@ pub fn covered_wheels_stay_secret(a: Session, b: Session, order: Order) -> Bool 
 
   var first = copy a, second = copy b
   (first_reply, second_reply) = (first.obey(order), second.obey(order))
-  prove every wheel: Wheel {
-    Sight.of(a.orrery).position(wheel) == Sight.of(b.orrery).position(wheel)
-  }
+  prove every wheel: Wheel { a.sight().position(wheel) == b.sight().position(wheel) }
 
   prove every wheel: Wheel {
-    Sight.of(first.orrery).position(wheel) == Sight.of(second.orrery).position(wheel)
+    first.sight().position(wheel) == second.sight().position(wheel)
   }
 
   proof same_words(first, second)
@@ -30,12 +28,10 @@ pub fn covered_wheels_stay_secret(a: Session, b: Session, order: Order) -> Bool 
 proof fn same_words(a: Session, b: Session) {
   require a.looks_like(b)
   claim if a.view() returns one and b.view() returns other { one == other }
-  claim a.hand_back() == b.hand_back()
-  claim a.explanation() == b.explanation()
+  claim replies.judged_verdict(a.sight(), a.day) == replies.judged_verdict(b.sight(), b.day)
+  claim replies.explanation(a.sight()) == replies.explanation(b.sight())
 }
 
 fn Session.looks_like(self, other: Session) -> Bool {
-  @day == other.day
-    and @has_color == other.has_color
-    and Sight.of(@orrery) == Sight.of(other.orrery)
+  @day == other.day and @has_color == other.has_color and @sight() == other.sight()
 }
