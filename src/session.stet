@@ -1,9 +1,9 @@
-// The puzzle, played a line at a time.
-part proofs/secrecy
+// The puzzle, played a line at a time. What each order promises is in proofs/orders.stet.
+part proofs/orders, proofs/secrecy, proofs/setting
 
 import ./calendar
 import ./orrery { Nudge, Orrery, Placement, last_tooth, total_turn }
-import ./reader { Reading }
+import ./reader
 import ./replies
 import ./report
 import ./sight { Sight }
@@ -22,70 +22,11 @@ pub fn Session.new(has_color: Bool = false) -> Session {
 
 // Returns what to print, or none if the game is over.
 pub fn Session.obey(edit self, order: Order) -> Text? {
-  claim match order {
-    :crank(day) => @day == day and @orrery == Orrery.cranked_to(day)
-    :nudge(nudges) => @day == old @day and @orrery == (old @orrery).after(nudges)
-    :set(placements) => @day == old @day and is_after_setting(@orrery, old @orrery, placements)
-    :cover(wheels) => @day == old @day and is_after_covering(@orrery, old @orrery, wheels)
-    :uncover(wheels) => @day == old @day and is_after_uncovering(@orrery, old @orrery, wheels)
-    :repair => match reader.read(Sight.of(old @orrery)) {
-      some(reading) => @day == reading.day and @orrery == Orrery.cranked_to(reading.day)
-      none => self == old self
-    }
-    else => self == old self
-  }
-
-  claim @has_color == old @has_color
-  claim match order {
-    :crank(_) | :nudge(_) | :cover(_) | :uncover(_) | :show => result == @view()
-    :set(placements) => result == replies.with_moves(
-      @view(),
-      Sight.of(old @orrery),
-      @sight(),
-      placements.map(placement => placement.wheel),
-    )
-    :read => result == replies.judged_verdict(@sight(), @day)
-    :explain => result == replies.explanation(@sight())
-    :help => result == replies.help
-    :quit => result is none
-    :repair => true  // The claims below give its reply.
-  }
-
-  // Within the limit, a repair keeps the date, and leaves no wheel wrong or covered.
-  claim if order is :repair
-      and 2 * vote.wheels_against(Sight.of(old @orrery), old @day)
-          + Sight.of(old @orrery).covered_count()
-        <= 6 {
-    @day == old @day and @orrery == Orrery.cranked_to(@day)
-  }
-
-  // A repair replies with the picture or the verdict, and adds a line if the date changed.
-  claim if order is :repair {
-    result is some(reply)
-      and if @day != old @day {
-        reply == "{@view()}\nYou fooled it! The date was really {calendar.date_of(old @day)}."
-      } else {
-        reply
-          == if reader.read(Sight.of(old @orrery)) is none {
-            report.verdict(@sight(), none)
-          } else {
-            @view()
-          }
-      }
-  }
-
-  // A player never loses their date without being told, and is never told so while they have it.
-  claim if order is :repair and result is some(reply) {
-    reply.ends_with("You fooled it! The date was really {calendar.date_of(old @day)}.")
-      == (@day != old @day)
-  }
+  claim is_after_order(self, old self, order, result)
 
   match order {
     :crank(day) => @crank(day)
-    :nudge(nudges) => {
-      @orrery = @orrery.after(nudges)
-      @view()
-    }
+    :nudge(nudges) => @nudge(nudges)
     :set(placements) => @set(placements)
     :cover(wheels) => @cover(wheels)
     :uncover(wheels) => @uncover(wheels)
@@ -98,43 +39,6 @@ pub fn Session.obey(edit self, order: Order) -> Text? {
   }
 }
 
-// Each wheel that was named is on its last tooth, no other has moved, and no cover has changed.
-spec fn is_after_setting(now: Orrery, before: Orrery, placements: [Placement]) -> Bool {
-  now.covered == before.covered and every wheel: Wheel {
-    now.position(wheel) == (last_tooth(placements, wheel) else before.position(wheel))
-  }
-}
-
-// No wheel has moved, and only these have been covered.
-spec fn is_after_covering(now: Orrery, before: Orrery, wheels: [Wheel]) -> Bool {
-  now.positions == before.positions and every wheel: Wheel {
-    now.is_covered(wheel) == (before.is_covered(wheel) or wheels.has(wheel))
-  }
-}
-
-// No wheel has moved, and only these have been uncovered.
-spec fn is_after_uncovering(now: Orrery, before: Orrery, wheels: [Wheel]) -> Bool {
-  now.positions == before.positions and every wheel: Wheel {
-    now.is_covered(wheel) == (before.is_covered(wheel) and not wheels.has(wheel))
-  }
-}
-
-// Any nudges that take the named wheels to their teeth, and the others nowhere, leave the very
-// same game as `set` does.
-pub fn setting_is_nudging(game: Session, placements: List<Placement>, nudges: List<Nudge>) -> Bool {
-  proved require every wheel: Wheel {
-    (game.orrery.position(wheel) + total_turn(nudges, wheel)).floor_mod(wheel.teeth)
-      == (last_tooth(placements, wheel) else game.orrery.position(wheel))
-  }
-
-  claim result
-
-  var set = copy game, nudged = copy game
-  _ = set.obey(:set(placements))
-  _ = nudged.obey(:nudge(nudges))
-  set == nudged
-}
-
 pub fn Session.view(self) -> Text { replies.view(@sight(), @day, @has_color) }
 
 fn Session.sight(self) -> Sight { Sight.of(@orrery) }
@@ -142,6 +46,11 @@ fn Session.sight(self) -> Sight { Sight.of(@orrery) }
 fn Session.crank(edit self, day: Day) -> Text {
   @day = day
   @orrery = Orrery.cranked_to(day)
+  @view()
+}
+
+fn Session.nudge(edit self, nudges: [Nudge]) -> Text {
+  @orrery = @orrery.after(nudges)
   @view()
 }
 
@@ -163,6 +72,8 @@ fn Session.uncover(edit self, wheels: [Wheel]) -> Text {
 
 // A fooled orrery repairs itself to the wrong day, which is its day from then on.
 fn Session.repair(edit self) -> Text {
+  claim is_after_repair(self, old self, result)
+
   found = reader.read(@sight())
   reading = found else return report.verdict(@sight(), found)
   true_day = @day

@@ -4,6 +4,9 @@ part of session
 // Two games that only differ in where covered wheels stand get the same reply, and still only
 // differ in that afterwards. So no run of orders can tell them apart, until one of those wheels is
 // uncovered.
+//
+// This isn't a `proof fn`, because a claim can't call `obey`, which edits its game. So it makes the
+// calls itself, and is proved always to return true. Nothing calls it.
 pub fn covered_wheels_stay_secret(a: Session, b: Session, order: Order) -> Bool {
   proved require a.looks_like(b)
   proved require if order is :uncover(wheels) {
