@@ -83,13 +83,13 @@ fn crank(date: Str, changes: [Text]) -> u8 {
   0
 }
 
-fn read(positions: [Int?], options: Read) -> u8 {
+fn read(positions: [Text], options: Read) -> u8 {
   // The exit code is 1 if it reads no date, and 0 if it reads one.
-  claim if words.parse_positions(positions) returns sight {
+  claim if words.parse_sight(positions) returns sight {
     succeeds and result == if reader.read(sight) is none { 1 } else { 0 }
   }
 
-  sight = words.parse_positions(positions)
+  sight = words.parse_sight(positions)
   if options.explain and report.working(sight) is some(working) { Console.print(working) }
 
   reading = reader.read(sight)
@@ -136,7 +136,7 @@ fn run(command: Command) -> u8 {
   match command {
     :play => play()
     :crank(date, changes) => crank(date, changes)
-    :read(positions, options) => read(positions.map(word => words.parse_position(word)), options)
+    :read(positions, options) => read(positions, options)
     :trials(options) => run_trials(options, trials.run)
   }
 }

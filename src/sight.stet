@@ -27,22 +27,18 @@ pub fn Sight.of(orrery: Orrery) -> Sight {
   Sight { positions }
 }
 
-pub data NoSuchTooth { wheel: Wheel }
-
-pub fn Sight.showing(shown: [Int?; wheel_count]) -> Sight {
-  claim fails == any wheel: Wheel {
-    shown[Int(wheel)] is some(tooth) and not (0 <= tooth < wheel.teeth)
+// Takes each wheel's tooth, or none if it's covered.
+pub fn Sight.showing(shown: [Int?]) -> Sight {
+  proved require shown.size == wheel_count
+  proved require every wheel: Wheel {
+    if shown[Int(wheel)] is some(tooth) { 0 <= tooth < wheel.teeth }
   }
 
-  claim if succeeds {
-    every wheel: Wheel { result.position(wheel) == shown[Int(wheel)] }
-  }
+  claim every wheel: Wheel { result.position(wheel) == shown[Int(wheel)] }
 
   var positions = [cover_marker; wheel_count]
-  for at, wheel in Wheel.all {
-    tooth = shown[at] else continue
-    if not (0 <= tooth < wheel.teeth) { fail NoSuchTooth { wheel } }
-    positions[at] = u8(tooth)
+  for at in 0..wheel_count {
+    if shown[at] is some(tooth) { positions[at] = u8(tooth) }
   }
 
   Sight { positions }

@@ -1,4 +1,5 @@
-// Reads what the user types. The words are checked here, and nowhere else.
+// Reads the dates, wheels, teeth and orders that the user types. They're checked here, and nowhere
+// else.
 import ./calendar
 import ./orrery { Nudge, Placement }
 import ./sight { Sight }
@@ -62,12 +63,16 @@ pub fn parse_nudge(word: Str) -> Nudge {
   Nudge { wheel: parse_wheel(word[..sign_at]), teeth }
 }
 
+fn check_tooth(wheel: Wheel, tooth: Int) {
+  if not (0 <= tooth < wheel.teeth) { fail Mistake.no_such_tooth(wheel) }
+}
+
 // Reads a wheel's name and one of its teeth, such as mars=41.
 fn parse_placement(word: Str) -> Placement {
   (name, some(number)) = word.cut('=') else fail Mistake.bad_placement(word)
   tooth = number.to_int() else fail Mistake.bad_placement(word)
   wheel = parse_wheel(name)
-  if not (0 <= tooth < wheel.teeth) { fail Mistake.no_such_tooth(wheel) }
+  check_tooth(wheel, tooth)
   Placement { wheel, tooth }
 }
 
@@ -80,26 +85,36 @@ pub fn parse_change(word: Str) -> Change {
 }
 
 // Reads a tooth's number. Returns none for x, which stands for a covered wheel.
-pub fn parse_position(word: Str) -> Int? {
+fn parse_position(word: Str) -> Int? {
   if word is "x" | "X" { return none }
   word.to_int() else fail Mistake.bad_position(word)
 }
 
-pub fn parse_positions(shown: [Int?]) -> Sight {
+// Reads the `read` command's words, which are a position for each wheel.
+pub fn parse_sight(typed: [Text]) -> Sight {
   claim succeeds
-    == (shown.size == wheel_count and every wheel: Wheel {
-      if shown[Int(wheel)] is some(tooth) { 0 <= tooth < wheel.teeth }
-    })
+    == (typed.size == wheel_count
+      and every wheel: Wheel { is_position_of(wheel, typed[Int(wheel)]) })
 
   claim if succeeds {
-    every wheel: Wheel { result.position(wheel) == shown[Int(wheel)] }
+    every wheel: Wheel {
+      result.position(wheel)
+        == if typed[Int(wheel)] is "x" | "X" { none } else { typed[Int(wheel)].to_int() }
+    }
   }
 
+  // A word that's no position is reported before a wrong count, and that before a bad tooth.
+  shown = typed.map(word => parse_position(word))
   if shown.size != wheel_count { fail Mistake.wrong_position_count(shown.size) }
+  for at, wheel in Wheel.all {
+    if shown[at] is some(tooth) { check_tooth(wheel, tooth) }
+  }
 
-  var positions: [Int?; wheel_count] = [none; wheel_count]
-  positions.copy_from(shown)
-  Sight.showing(positions) catch e { fail Mistake.no_such_tooth(e.wheel) }
+  Sight.showing(shown)
+}
+
+spec fn is_position_of(wheel: Wheel, word: Str) -> Bool {
+  word is "x" | "X" or (word.to_int() is some(tooth) and 0 <= tooth < wheel.teeth)
 }
 
 pub fn parse_order(line: Str) -> Order {
@@ -152,14 +167,9 @@ test "a placement takes just the teeth that the read command takes" {
   odd = ["+5", "007", "-0", "x", "", "1e1", "256", "99999999999999999999"]
   for number in List.filled_by(72, at => "{at - 2}") + odd.map(word => Text(word)) {
     for at, wheel in Wheel.all {
-      var shown: [Int?; wheel_count] = [none; wheel_count]
-      read: Int? = {
-        shown[at] = parse_position(number)
-        parse_positions(shown).position(wheel)
-      } catch _ {
-        none
-      }
-
+      var typed = List.filled(wheel_count, Text("x"))
+      typed[at] = number
+      read: Int? = parse_sight(typed).position(wheel) catch _ { none }
       placed: Int? = parse_placement("{wheel.name}={number}").tooth catch _ { none }
       expect placed == read
     }
