@@ -23,7 +23,7 @@ pub proof fn only_one_day_fits(sight: Sight, a: Day, b: Day) {
 
 pub proof fn days_are_far_apart(sight: Sight, a: Day, b: Day) {
   require a != b
-  claim vote.wheels_against(sight, a) + vote.wheels_against(sight, b) + sight.covered_count() >= 7
+  claim vote.wheels_against(sight, a) + vote.wheels_against(sight, b) + sight.cover_count() >= 7
 
   // A wheel in sight that's against neither day turns a whole number of times between them. Four
   // wheels like that would put the days further apart than the calendar is long.

@@ -6,7 +6,7 @@ import ./wheels { Day, WheelCount, needed_wheels, spare_wheels }
 
 // The most nudged wheels in sight that can always be put right. It's negative if too few wheels are
 // in sight, so that no day is within it.
-pub fn nudge_limit(sight: Sight) -> Int { nudge_limit_under(sight.covered_count()) }
+pub fn nudge_limit(sight: Sight) -> Int { nudge_limit_under(sight.cover_count()) }
 
 pub fn nudge_limit_under(cover_count: WheelCount) -> Int {
   (spare_wheels - cover_count).floor_div(2)

@@ -31,15 +31,15 @@ data Read {
 data Trials {
   count: TrialCount = 100_000,  // how many trials to run
   nudged: NudgeCount?,  // nudge this many wheels in sight each time, and not each possible number
-  covered: CoverCount = 0,  // cover this many wheels, drawn afresh for each trial
+  cover_count: CoverCount = 0,  // cover this many wheels, drawn afresh for each trial
   seed: Int?,  // repeat an earlier run
-} where (nudged else 0) + covered <= wheel_count, "--nudged is more than the wheels in sight"
+} where (nudged else 0) + cover_count <= wheel_count, "--nudged is more than the wheels in sight"
 
 type TrialCount = Int where it >= 1
 
 Command is cli.Cli
 Read is cli.Cli
-Trials is cli.Cli
+Trials is cli.Cli { cover_count as "--covered" }
 
 const no_date_exit_code: u8 = 1
 const error_exit_code: u8 = 2
@@ -106,7 +106,7 @@ fn run_trials(
   claim if succeeds {
     every scoreboard.draw(shown) returned _ {
       every row in shown {
-        2 * row.nudged + options.covered > 6 or row.no_date + row.fooled == 0
+        2 * row.nudged + options.cover_count > 6 or row.no_date + row.fooled == 0
       }
     }
   }
@@ -114,15 +114,15 @@ fn run_trials(
   seed = options.seed else Random.below(1_000_000)
   nudge_counts: List<NudgeCount> = match options.nudged {
     some(nudged) => [nudged]
-    none => List.filled_by(wheel_count - options.covered + 1, nudged => nudged)
+    none => List.filled_by(wheel_count - options.cover_count + 1, nudged => nudged)
   }
 
   start = Clock.monotonic()
-  scores = experiment(options.count, nudge_counts, options.covered, seed)
+  scores = experiment(options.count, nudge_counts, options.cover_count, seed)
   seconds = (Clock.monotonic() - start).float_seconds()
   Console.print(scoreboard.draw(scores))
-  Console.print(scoreboard.summary(options.count, seconds, seed, options.covered))
-  if scores.any(score => score.breaks_guarantee(options.covered)) {
+  Console.print(scoreboard.summary(options.count, seconds, seed, options.cover_count))
+  if scores.any(score => score.breaks_guarantee(options.cover_count)) {
     panic("a trial within the limit was misread")
   }
 

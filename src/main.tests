@@ -12,12 +12,12 @@ pub fn refusal(message: Str) -> CommandResult {
 }
 
 test "trials panics if it misreads within the limit, but not past it" {
-  covered: CoverCount = each(0..=6)
-  nudged: NudgeCount = each(0..=10 - covered)
+  cover_count: CoverCount = each(0..=6)
+  nudged: NudgeCount = each(0..=10 - cover_count)
   misread = each(Score { nudged, exact: 3, no_date: 1 }, Score { nudged, exact: 3, fooled: 1 })
   sound = Score { nudged: 3, exact: 4 }
   scores: List<Score> = each([misread], [misread, sound], [sound, misread])
-  options = Trials { count: 4, nudged: 3, covered, seed: 1 }
+  options = Trials { count: 4, nudged: 3, cover_count, seed: 1 }
 
   sim.allow_panics(1)
   exit_code: u8? = tasks.isolated(
@@ -27,5 +27,5 @@ test "trials panics if it misreads within the limit, but not past it" {
     none
   }
 
-  expect exit_code == if 2 * nudged + covered <= 6 { none } else { 0 }
+  expect exit_code == if 2 * nudged + cover_count <= 6 { none } else { 0 }
 }

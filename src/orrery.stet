@@ -5,7 +5,7 @@ import ./wheels { Day, Wheel, wheel_count }
 // keeps no other record of its day, so nothing that's handed one can peek.
 pub type Orrery {
   pub readonly positions: [u8; wheel_count],
-  pub readonly covered: [Bool; wheel_count] = [false; wheel_count],
+  pub readonly cover_flags: [Bool; wheel_count] = [false; wheel_count],
 }
   claim every wheel: Wheel { @positions[Int(wheel)] < wheel.teeth }
 
@@ -21,7 +21,7 @@ pub fn Orrery.cranked_to(day: Day) -> Orrery {
 
 pub fn Orrery.position(self, wheel: Wheel) -> Int { @positions[Int(wheel)] }
 
-pub fn Orrery.is_covered(self, wheel: Wheel) -> Bool { @covered[Int(wheel)] }
+pub fn Orrery.is_covered(self, wheel: Wheel) -> Bool { @cover_flags[Int(wheel)] }
 
 // Turns one wheel by itself. A negative number of teeth turns it back.
 pub fn Orrery.nudge(edit self, wheel: Wheel, teeth: Int) {
@@ -30,7 +30,7 @@ pub fn Orrery.nudge(edit self, wheel: Wheel, teeth: Int) {
     other == wheel or @position(other) == (old self).position(other)
   }
 
-  claim @covered == old @covered
+  claim @cover_flags == old @cover_flags
 
   // Whole turns are dropped first, so that a huge nudge can't overflow the sum.
   ahead = @position(wheel) + teeth.floor_mod(wheel.teeth)
@@ -49,7 +49,7 @@ pub fn Orrery.after(self, nudges: [Nudge]) -> Orrery {
     result.position(wheel) == (@position(wheel) + total_turn(nudges, wheel)).floor_mod(wheel.teeth)
   }
 
-  claim result.covered == @covered
+  claim result.cover_flags == @cover_flags
   claim never panics
 
   var nudged = self
@@ -84,7 +84,7 @@ pub fn Orrery.set(edit self, placements: [Placement]) {
     @position(wheel) == (last_tooth(placements, wheel) else (old self).position(wheel))
   }
 
-  claim @covered == old @covered
+  claim @cover_flags == old @cover_flags
   claim never panics
 
   for placement in placements { @positions[Int(placement.wheel)] = u8(placement.tooth) }
@@ -96,7 +96,7 @@ pub fn Orrery.cover(edit self, wheels: [Wheel]) {
     @is_covered(wheel) == ((old self).is_covered(wheel) or wheels.has(wheel))
   }
 
-  for wheel in wheels { @covered[Int(wheel)] = true }
+  for wheel in wheels { @cover_flags[Int(wheel)] = true }
 }
 
 pub fn Orrery.uncover(edit self, wheels: [Wheel]) {
@@ -105,5 +105,5 @@ pub fn Orrery.uncover(edit self, wheels: [Wheel]) {
     @is_covered(wheel) == ((old self).is_covered(wheel) and not wheels.has(wheel))
   }
 
-  for wheel in wheels { @covered[Int(wheel)] = false }
+  for wheel in wheels { @cover_flags[Int(wheel)] = false }
 }

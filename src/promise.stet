@@ -80,23 +80,23 @@ spec fn shorter_way(teeth: Int, wheel: Wheel) -> Int {
   if forward <= back { forward } else { -back }
 }
 
-spec fn covered_wheels(sight: Sight) -> Int {
+spec fn count_covered(sight: Sight) -> Int {
   Wheel.all.count(wheel => sight.position(wheel) is none)
 }
 
 // The wheels in sight that must have been nudged, if this is the true day.
-spec fn nudged_wheels(sight: Sight, day: Day) -> Int {
+spec fn count_nudged(sight: Sight, day: Day) -> Int {
   Wheel.all.count(wheel => sight.position(wheel) is some(tooth) and tooth != day % wheel.teeth)
 }
 
 proof fn counts_agree(sight: Sight, day: Day) {
-  claim covered_wheels(sight) == sight.covered_count()
-  claim nudged_wheels(sight, day) == vote.wheels_against(sight, day)
+  claim count_covered(sight) == sight.cover_count()
+  claim count_nudged(sight, day) == vote.wheels_against(sight, day)
 }
 
 proof fn limits_agree(sight: Sight) {
   claim every day: Day {
-    limits.fits(sight, day) == (2 * nudged_wheels(sight, day) + covered_wheels(sight) <= 6)
+    limits.fits(sight, day) == (2 * count_nudged(sight, day) + count_covered(sight) <= 6)
   } by {
     counts_agree(sight, day)
   }
@@ -104,15 +104,15 @@ proof fn limits_agree(sight: Sight) {
 
 pub proof fn no_date_means_that_none_fits(sight: Sight) {
   claim (reader.read(sight) is none)
-    == every day: Day { 2 * nudged_wheels(sight, day) + covered_wheels(sight) > 6 }
+    == every day: Day { 2 * count_nudged(sight, day) + count_covered(sight) > 6 }
 
   limits_agree(sight)
 }
 
 pub proof fn a_named_date_fits_four_wheels_or_more(sight: Sight) {
   claim if reader.read(sight) is some(reading) {
-    10 - covered_wheels(sight) >= 4
-      and nudged_wheels(sight, reading.day) <= (6 - covered_wheels(sight)) / 2
+    10 - count_covered(sight) >= 4
+      and count_nudged(sight, reading.day) <= (6 - count_covered(sight)) / 2
   }
 
   limits_agree(sight)
@@ -121,8 +121,8 @@ pub proof fn a_named_date_fits_four_wheels_or_more(sight: Sight) {
 // `nudges_to_fool` is the number in the game's "It takes 4 wheels to fool it".
 pub proof fn fewer_nudges_never_fool_it(sight: Sight, day: Day) {
   require reader.read(sight) is some(reading) and reading.day != day
-  claim limits.nudges_to_fool(sight) == [4, 4, 3, 3, 2, 2, 1][covered_wheels(sight)]
-  claim nudged_wheels(sight, day) >= limits.nudges_to_fool(sight)
+  claim limits.nudges_to_fool(sight) == [4, 4, 3, 3, 2, 2, 1][count_covered(sight)]
+  claim count_nudged(sight, day) >= limits.nudges_to_fool(sight)
 
   counts_agree(sight, day)
   if reader.read(sight) is some(reading) { distance.days_are_far_apart(sight, day, reading.day) }
@@ -130,8 +130,8 @@ pub proof fn fewer_nudges_never_fool_it(sight: Sight, day: Day) {
 
 // This would fail if a Sight remembered its day, or where a covered wheel stands.
 pub proof fn only_the_positions_in_sight_matter(a: Orrery, b: Orrery) {
-  require a.covered == b.covered
-  require every at in 0..10 { a.covered[at] or a.positions[at] == b.positions[at] }
+  require a.cover_flags == b.cover_flags
+  require every at in 0..10 { a.cover_flags[at] or a.positions[at] == b.positions[at] }
   claim Sight.of(a) == Sight.of(b)
   claim reader.read(Sight.of(a)) == reader.read(Sight.of(b))
 }

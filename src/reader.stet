@@ -51,7 +51,7 @@ type Panels = List<Panel> where it.size <= 10
 // Each set of covered wheels has its panels. The build tests that they're enough.
 type PanelTable { by_cover: List<Panels> }
   where by_cover.size == 1 << wheel_count,
-    every covered in 0..1 << wheel_count { are_enough(by_cover[covered], covered) }
+    every covered_bits in 0..1 << wheel_count { are_enough(by_cover[covered_bits], covered_bits) }
 
 // A set of wheels, as a number with a bit for each.
 type WheelSet = Int where 0 <= it < 1 << wheel_count
@@ -68,10 +68,10 @@ fn is_in(set: WheelSet, wheel: Wheel) -> Bool { (set >> Int(wheel)) & 1 == 1 }
 
 // The build works out the panels for each set of covered wheels, so that a reading needn't.
 const panel_table = PanelTable {
-  by_cover: List.filled_by(1 << wheel_count, covered => panels_of_two_pairs(covered)),
+  by_cover: List.filled_by(1 << wheel_count, covered_bits => panels_of_two_pairs(covered_bits)),
 }
 
-const uncovered_panels = panel_table.by_cover[0]
+const panels_with_all_in_sight = panel_table.by_cover[0]
 
 pub fn panels(sight: Sight) -> [Panel] {
   claim result.size <= 10
@@ -80,9 +80,9 @@ pub fn panels(sight: Sight) -> [Panel] {
 }
 
 // An odd last wheel is in no panel.
-fn panels_of_two_pairs(covered: WheelSet) -> Panels {
+fn panels_of_two_pairs(covered_bits: WheelSet) -> Panels {
   var found = List<Panel>()
-  wheels = Wheel.all.filter(wheel => not is_in(covered, wheel))
+  wheels = Wheel.all.filter(wheel => not is_in(covered_bits, wheel))
   for second in 2..wheels.size - 1 by 2 {
     for first in 0..second by 2 {
       found.push(Panel([wheels[first], wheels[first + 1], wheels[second], wheels[second + 1]]))
@@ -141,7 +141,7 @@ fn find_day(sight: Sight) -> Day? {
   proof some_panel_is_untouched(sight)
 
   // The compiler unrolls the vote on a constant list, which makes `trials` a sixth quicker.
-  if sight.covered_count() == 0 { return first_winner(uncovered_panels, sight) }
+  if sight.cover_count() == 0 { return first_winner(panels_with_all_in_sight, sight) }
   first_winner(panels(sight), sight)
 }
 

@@ -24,7 +24,7 @@ fn plain_find_day(orrery: Orrery) -> Int? {
 
     var spares_spent = 0
     for at, teeth in plain_teeth {
-      spares_spent += if orrery.covered[at] {
+      spares_spent += if orrery.cover_flags[at] {
         1
       } else if day % teeth != positions[at] {
         2

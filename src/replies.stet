@@ -28,7 +28,7 @@ pub const help = """
 pub fn view(sight: Sight, true_day: Day, has_color: Bool) -> Text {
   sky = picture.draw(sight, true_day, has_color)
   some_wheels = vote.wheels_against(sight, true_day).with_noun("wheel")
-  and_covered = phrases.and_covered(sight.covered_count())
+  and_covered = phrases.and_covered(sight.cover_count())
   "{sky}\nCranked to {calendar.date_of(true_day)}, with {some_wheels} nudged{and_covered}."
 }
 

@@ -56,7 +56,7 @@ fn no_date(sight: Sight) -> Text {
   limit = limits.nudge_limit(sight)
   if limits.has_too_few_wheels(sight) {
     "Too few wheels: it needs {needed_wheels}, and can see {sight.wheels_in_sight()}."
-  } else if sight.covered_count() == 0 {
+  } else if sight.cover_count() == 0 {
     "No date fits: more than {limit} wheels must have been nudged."
   } else {
     "No date fits: at least {limit + 1} of the {voters(sight)} must have been nudged."
@@ -64,7 +64,7 @@ fn no_date(sight: Sight) -> Text {
 }
 
 fn voters(sight: Sight) -> Text {
-  "{sight.wheels_in_sight()} wheels{if sight.covered_count() == 0 { "" } else { " in sight" }}"
+  "{sight.wheels_in_sight()} wheels{if sight.cover_count() == 0 { "" } else { " in sight" }}"
 }
 
 // Shows the vote. Returns none if too few wheels are in sight to hold one.

@@ -21,7 +21,7 @@ pub fn Sight.of(orrery: Orrery) -> Sight {
 
   var positions = orrery.positions
   for at in 0..wheel_count {
-    if orrery.covered[at] { positions[at] = cover_marker }
+    if orrery.cover_flags[at] { positions[at] = cover_marker }
   }
 
   Sight { positions }
@@ -50,9 +50,9 @@ pub fn Sight.position(self, wheel: Wheel) -> Int? {
 
 pub fn Sight.is_covered(self, wheel: Wheel) -> Bool { @positions[Int(wheel)] == cover_marker }
 
-pub fn Sight.covered_count(self) -> WheelCount { Wheel.all.count(wheel => @is_covered(wheel)) }
+pub fn Sight.cover_count(self) -> WheelCount { Wheel.all.count(wheel => @is_covered(wheel)) }
 
-pub fn Sight.wheels_in_sight(self) -> WheelCount { wheel_count - @covered_count() }
+pub fn Sight.wheels_in_sight(self) -> WheelCount { wheel_count - @cover_count() }
 
 // The wheel is in sight, and is where this day would put it.
 pub fn Sight.agrees_with(self, wheel: Wheel, day: Day) -> Bool {

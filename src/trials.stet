@@ -15,21 +15,26 @@ pub data Score { nudged: NudgeCount, exact: Int = 0, no_date: Int = 0, fooled: I
 pub fn Score.total(self) -> Int { @exact + @no_date + @fooled }
 
 // Only a bug could make this true.
-pub fn Score.breaks_guarantee(self, covered: CoverCount) -> Bool {
-  @nudged <= limits.nudge_limit_under(covered) and @exact != @total()
+pub fn Score.breaks_guarantee(self, cover_count: CoverCount) -> Bool {
+  @nudged <= limits.nudge_limit_under(cover_count) and @exact != @total()
 }
 
 // Shares the trials as evenly as possible among these numbers of nudged wheels.
-pub fn run(count: Int, nudge_counts: [NudgeCount], covered: CoverCount, seed: Int) -> List<Score> {
-  require count >= 0, nudge_counts.all(nudged => nudged + covered <= wheel_count)
+pub fn run(
+  count: Int,
+  nudge_counts: [NudgeCount],
+  cover_count: CoverCount,
+  seed: Int,
+) -> List<Score> {
+  require count >= 0, nudge_counts.all(nudged => nudged + cover_count <= wheel_count)
 
   // Each trial is a new tampering, which is put to the reader and scored by the reader's answer.
   claim tampered.calls.size == Score.record.calls.size
   claim reader.read.calls.size == Score.record.calls.size
   claim before Score.record(score, found, truth) {
-    last tampered(_, nudged, hidden) returned (sight, done)
+    last tampered(_, nudged, trial_cover_count) returned (sight, done)
       and nudged == score.nudged
-      and hidden == covered
+      and trial_cover_count == cover_count
       and done == truth
       and last reader.read(sight) returned found
   }
@@ -52,7 +57,7 @@ pub fn run(count: Int, nudge_counts: [NudgeCount], covered: CoverCount, seed: In
         == Score.record.calls.size
       invariant is_as_recorded(score)
 
-      (sight, truth) = tampered(edit rng, nudged, covered)
+      (sight, truth) = tampered(edit rng, nudged, cover_count)
       score.record(reader.read(sight), truth)
     }
 
@@ -83,13 +88,13 @@ fn Score.record(edit self, found: Reading?, truth: Reading) {
 // Covers this many wheels of an orrery on a random day, and moves exactly this many of the others.
 // Returns what's in sight, and what was done. A change to the order of the draws would change the
 // table that a seed gives.
-fn tampered(edit rng: random.Rng, nudged: NudgeCount, covered: CoverCount) -> (Sight, Reading) {
+fn tampered(edit rng: random.Rng, nudged: NudgeCount, cover_count: CoverCount) -> (Sight, Reading) {
   var truth = Reading { day: rng.below(calendar_days), offsets: [0; wheel_count] }
   var orrery = Orrery.cranked_to(truth.day), order = Wheel.all
-  for done in 0..covered { order.swap(done, done + rng.below(wheel_count - done)) }
-  orrery.cover(order[..covered])
+  for done in 0..cover_count { order.swap(done, done + rng.below(wheel_count - done)) }
+  orrery.cover(order[..cover_count])
 
-  for done in covered..covered + nudged {
+  for done in cover_count..cover_count + nudged {
     order.swap(done, done + rng.below(wheel_count - done))
     wheel = order[done]
     teeth = random_movement(edit rng, wheel)

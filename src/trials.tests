@@ -1,9 +1,9 @@
 test "a trial covers and moves exactly as many wheels as it says" (seed: Int, nudged: NudgeCount) {
   var rng = random.new(seed)
-  for covered in 0..=min(6, 10 - nudged) {
-    (sight, truth) = tampered(edit rng, nudged, covered)
+  for cover_count in 0..=min(6, 10 - nudged) {
+    (sight, truth) = tampered(edit rng, nudged, cover_count)
     expect truth.offsets.count(offset => offset != 0) == nudged
-    expect Wheel.all.count(wheel => sight.position(wheel) is none) == covered
+    expect Wheel.all.count(wheel => sight.position(wheel) is none) == cover_count
     for at, wheel in Wheel.all {
       match sight.position(wheel) {
         some(tooth) => expect tooth == (truth.day + truth.offsets[at]).floor_mod(wheel.teeth)
@@ -17,8 +17,8 @@ test "any two wheels get covered, beside any other that's nudged" {
   var rng = random.new(1), seen = Set<(List<Wheel>, Int?)>()
   for _ in 0..10_000 {
     (sight, truth) = tampered(edit rng, 1, 2)
-    covered = Wheel.all.filter(wheel => sight.is_covered(wheel))
-    seen.add((covered, truth.offsets.find_where(offset => offset != 0)))
+    covers = Wheel.all.filter(wheel => sight.is_covered(wheel))
+    seen.add((covers, truth.offsets.find_where(offset => offset != 0)))
   }
 
   expect seen.size == 45 * 8
@@ -60,10 +60,10 @@ test "a reading is exact only if its culprits are right too" {
 }
 
 test "every trial is run, and those within the limit are exact" (count: u8, seed: Int) {
-  covered = each(0..=6)
-  scores = run(count, [0, 1, 2, 3, 4], covered, seed)
+  cover_count = each(0..=6)
+  scores = run(count, [0, 1, 2, 3, 4], cover_count, seed)
   expect scores.sum(score => score.total()) == count
   for score in scores {
-    expect score.exact == if 2 * score.nudged + covered <= 6 { score.total() } else { 0 }
+    expect score.exact == if 2 * score.nudged + cover_count <= 6 { score.total() } else { 0 }
   }
 }

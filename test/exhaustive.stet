@@ -23,7 +23,7 @@ fn check_every_day() {
 // on. Returns the number of orreries that it checked.
 fn check_nudges(orrery: Orrery, expected: Reading, first_wheel: Int, more: Int) -> Int {
   if reader.read(Sight.of(orrery)) != expected {
-    panic("day {expected.day} with {expected.offsets} is misread, under {orrery.covered}")
+    panic("day {expected.day} with {expected.offsets} is misread, under {orrery.cover_flags}")
   }
 
   if more == 0 { return 1 }

@@ -111,10 +111,10 @@ type FewCovers = List<Wheel> where it.size <= 6
 // What `read` should print, worked out from the nudges and covers, and not from the positions.
 // Returns none if they cost more than the six spares.
 fn expected_verdict(date: time.Date, day: Day, nudges: FewSmallTurns, covers: [Wheel]) -> Text? {
-  var lines = "", culprits = 0, covered = 0
+  var lines = "", culprits = 0, cover_count = 0
   for wheel in Wheel.all {
     if covers.has(wheel) {
-      covered += 1
+      cover_count += 1
       lines.add("  {wheel.title} is covered, and belongs at {day % wheel.teeth}.\n")
       continue
     }
@@ -134,13 +134,13 @@ fn expected_verdict(date: time.Date, day: Day, nudges: FewSmallTurns, covers: [W
     lines.add("  {wheel.title} was nudged {distance} {direction}.\n")
   }
 
-  if 2 * culprits + covered > 6 { return none }
-  if covered == 6 {
+  if 2 * culprits + cover_count > 6 { return none }
+  if cover_count == 6 {
     lines.add("No wheel is spare, so a nudge could go unnoticed.\n")
   }
 
-  agreeing = if culprits == 0 { "All" } else { "{10 - covered - culprits} of the" }
-  voters = if covered == 0 { "10 wheels" } else { "{10 - covered} wheels in sight" }
+  agreeing = if culprits == 0 { "All" } else { "{10 - cover_count - culprits} of the" }
+  voters = if cover_count == 0 { "10 wheels" } else { "{10 - cover_count} wheels in sight" }
   "The date is {date} (day {day}). {agreeing} {voters} agree.\n{lines}"
 }
 

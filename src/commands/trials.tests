@@ -31,13 +31,14 @@ test "trials --nudged scores just that number" with scenarios {
 
 test "trials --covered has a row for each number of wheels in sight" with scenarios {
   with_tool(() => {
-    for covered in 1..=6 {
-      tried = run_command("trials --covered {covered} --count {20 * (11 - covered)} --seed 1")
+    for cover_count in 1..=6 {
+      tried =
+        run_command("trials --covered {cover_count} --count {20 * (11 - cover_count)} --seed 1")
       lines = tried.stdout.lines()
-      expect tried.exit_code == 0 and lines.size == 13 - covered
-      expect lines[12 - covered].ends_with(" s, with seed 1 and {covered} covered.")
-      for nudged in 0..=10 - covered {
-        exact = if 2 * nudged + covered <= 6 { 20 } else { 0 }
+      expect tried.exit_code == 0 and lines.size == 13 - cover_count
+      expect lines[12 - cover_count].ends_with(" s, with seed 1 and {cover_count} covered.")
+      for nudged in 0..=10 - cover_count {
+        exact = if 2 * nudged + cover_count <= 6 { 20 } else { 0 }
         expect lines[nudged + 1].words().list()[..3].join(" ") == "{nudged} 20 {exact}"
       }
     }

@@ -44,8 +44,7 @@ spec fn is_after_repair(now: Session, before: Session, reply: Str) -> Bool {
   }
 
   // Within the limit, it keeps the date, and leaves no wheel wrong or covered.
-  spares_spent =
-    2 * vote.wheels_against(before.sight(), before.day) + before.sight().covered_count()
+  spares_spent = 2 * vote.wheels_against(before.sight(), before.day) + before.sight().cover_count()
   is_right_within_the_limit =
     spares_spent > 6 or (now.day == before.day and now.orrery == Orrery.cranked_to(now.day))
 
@@ -58,7 +57,7 @@ spec fn is_after_repair(now: Session, before: Session, reply: Str) -> Bool {
 
 // Each wheel that was named is on its last tooth, no other has moved, and no cover has changed.
 spec fn is_after_setting(now: Orrery, before: Orrery, placements: [Placement]) -> Bool {
-  now.covered == before.covered and every wheel: Wheel {
+  now.cover_flags == before.cover_flags and every wheel: Wheel {
     now.position(wheel) == (last_tooth(placements, wheel) else before.position(wheel))
   }
 }

@@ -16,13 +16,15 @@ proof fn some_panel_supports(tested: PanelTable, sight: Sight, day: Day) {
   claim any panel in tested.by_cover[covered_set(sight)] { panel.supports(sight, day) }
 
   // As sets, the covered and nudged wheels are within the limit, so the build has tried this case.
-  (covered, nudged) = (covered_set(sight), nudged_set(sight, day))
-  size_of_set(covered)
-  size_of_set(nudged)  // both alike
-  count_same(Wheel.all, wheel => is_in(covered, wheel), wheel => sight.is_covered(wheel))
-  count_same(Wheel.all, wheel => is_in(nudged, wheel), wheel => sight.is_against(wheel, day))
-  prove are_enough(tested.by_cover[covered], covered)
-  prove one_is_clear(tested.by_cover[covered], covered, nudged)
+  (covered_bits, nudged_bits) = (covered_set(sight), nudged_set(sight, day))
+
+  // The build counts bits and the limit counts wheels, so each set's two counts have to be matched.
+  size_of_set(covered_bits)
+  size_of_set(nudged_bits)
+  count_same(Wheel.all, wheel => is_in(covered_bits, wheel), wheel => sight.is_covered(wheel))
+  count_same(Wheel.all, wheel => is_in(nudged_bits, wheel), wheel => sight.is_against(wheel, day))
+  prove are_enough(tested.by_cover[covered_bits], covered_bits)
+  prove one_is_clear(tested.by_cover[covered_bits], covered_bits, nudged_bits)
 }
 
 spec fn nudged_set(sight: Sight, day: Day) -> WheelSet {
@@ -36,16 +38,18 @@ proof fn size_of_set(set: WheelSet) {
 }
 
 // Tries every way to nudge wheels within the limit.
-fn are_enough(listed: [Panel], covered: WheelSet) -> Bool {
-  every nudged in 0..1 << wheel_count {
-    covered.count_ones() + 2 * nudged.count_ones() > spare_wheels
-      or one_is_clear(listed, covered, nudged)
+fn are_enough(listed: [Panel], covered_bits: WheelSet) -> Bool {
+  every nudged_bits in 0..1 << wheel_count {
+    covered_bits.count_ones() + 2 * nudged_bits.count_ones() > spare_wheels
+      or one_is_clear(listed, covered_bits, nudged_bits)
   }
 }
 
-fn one_is_clear(listed: [Panel], covered: WheelSet, nudged: WheelSet) -> Bool {
+fn one_is_clear(listed: [Panel], covered_bits: WheelSet, nudged_bits: WheelSet) -> Bool {
   listed.any(
-    panel => panel.wheels.all(wheel => not is_in(covered, wheel) and not is_in(nudged, wheel))
+    panel => panel.wheels.all(
+      wheel => not is_in(covered_bits, wheel) and not is_in(nudged_bits, wheel)
+    )
   )
 }
 
@@ -103,12 +107,13 @@ proof fn chinese_remainder(panel: Panel, sight: Sight, day: Day) {
   require panel.supports(sight, day)
   claim panel.weighted_sum(sight) % panel.period == day
 
-  // The sum is the day times the total weight, less each wheel's whole turns.
+  // The sum is the day times the total weight, less each wheel's whole turns. The lemma is about
+  // one term of the sum, so it's used once for each of the panel's four wheels.
   (weights, wheels, period) = (panel.weights, panel.wheels, panel.period)
   turns_are_whole_periods(weights[0], wheels[0].teeth, period, day)
   turns_are_whole_periods(weights[1], wheels[1].teeth, period, day)
   turns_are_whole_periods(weights[2], wheels[2].teeth, period, day)
-  turns_are_whole_periods(weights[3], wheels[3].teeth, period, day)  // all four alike
+  turns_are_whole_periods(weights[3], wheels[3].teeth, period, day)
 
   // Apart from the day itself, all of that is whole periods.
   periods = (weights[0] + weights[1] + weights[2] + weights[3]) / period * day
@@ -147,12 +152,13 @@ proof fn fits_one_wheel(panel: Panel, place: Int, sight: Sight) {
   claim panel.weighted_sum(sight) % panel.period % panel.wheels[place].teeth
     == panel.tooth(sight, place)
 
-  // Each term of the sum is whole turns of this wheel, apart from the wheel's own position.
+  // Each term of the sum is whole turns of this wheel, apart from the wheel's own position. The
+  // lemma is about one term, so it's used once for each of the four.
   (weights, teeth) = (panel.weights, panel.wheels[place].teeth)
   term_in_turns(weights[0], panel.tooth(sight, 0), teeth)
   term_in_turns(weights[1], panel.tooth(sight, 1), teeth)
   term_in_turns(weights[2], panel.tooth(sight, 2), teeth)
-  term_in_turns(weights[3], panel.tooth(sight, 3), teeth)  // all four alike
+  term_in_turns(weights[3], panel.tooth(sight, 3), teeth)
   turns = weights[0] / teeth * panel.tooth(sight, 0)
     + weights[1] / teeth * panel.tooth(sight, 1)
     + weights[2] / teeth * panel.tooth(sight, 2)
