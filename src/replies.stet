@@ -34,6 +34,8 @@ pub fn view(sight: Sight, true_day: Day, has_color: Bool) -> Text {
 
 // The view, and then a line for each wheel that was named, in wheel order, on what became of it.
 pub fn with_moves(view_after: Str, before: Sight, after: Sight, named: [Wheel]) -> Text {
+  claim result.starts_with(view_after)
+
   var text = Text(view_after)
   for wheel in Wheel.all {
     if named.has(wheel) { text.add("\n{move_line(before, after, wheel)}") }

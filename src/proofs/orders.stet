@@ -10,18 +10,20 @@ spec fn is_after_order(now: Session, before: Session, order: Order, reply: Text?
       keeps_day and now.orrery == before.orrery.after(nudges) and reply == now.view()
     :set(placements) => keeps_day
       and is_after_setting(now.orrery, before.orrery, placements)
-      and reply == replies.with_moves(
+      and reply is some(text)
+      and text.starts_with(now.view())
+      and text == replies.with_moves(
         now.view(),
-        before.sight(),
-        now.sight(),
+        Sight.of(before.orrery),
+        Sight.of(now.orrery),
         placements.map(placement => placement.wheel),
       )
     :cover(wheels) =>
       keeps_day and is_after_covering(now.orrery, before.orrery, wheels) and reply == now.view()
     :uncover(wheels) =>
       keeps_day and is_after_uncovering(now.orrery, before.orrery, wheels) and reply == now.view()
-    :read => now == before and reply == replies.judged_verdict(now.sight(), now.day)
-    :explain => now == before and reply == replies.explanation(now.sight())
+    :read => now == before and reply == replies.judged_verdict(Sight.of(now.orrery), now.day)
+    :explain => now == before and reply == replies.explanation(Sight.of(now.orrery))
     :repair => reply is some(text) and is_after_repair(now, before, text)
     :show => now == before and reply == now.view()
     :help => now == before and reply == replies.help
@@ -32,7 +34,7 @@ spec fn is_after_order(now: Session, before: Session, order: Order, reply: Text?
 spec fn is_after_repair(now: Session, before: Session, reply: Str) -> Bool {
   // It cranks to the date that it reads, and adds a line if that's another date. If it reads none,
   // it gives the verdict and changes nothing.
-  follows_the_reading = match reader.read(before.sight()) {
+  follows_the_reading = match reader.read(Sight.of(before.orrery)) {
     some(reading) => now.day == reading.day
       and now.orrery == Orrery.cranked_to(reading.day)
       and if now.day == before.day {
@@ -40,11 +42,12 @@ spec fn is_after_repair(now: Session, before: Session, reply: Str) -> Bool {
       } else {
         reply == "{now.view()}\nYou fooled it! The date was really {calendar.date_of(before.day)}."
       }
-    none => now == before and reply == report.verdict(now.sight(), none)
+    none => now == before and reply == report.verdict(Sight.of(now.orrery), none)
   }
 
   // Within the limit, it keeps the date, and leaves no wheel wrong or covered.
-  spares_spent = 2 * vote.wheels_against(before.sight(), before.day) + before.sight().cover_count()
+  spares_spent = 2 * vote.wheels_against(Sight.of(before.orrery), before.day)
+    + Sight.of(before.orrery).cover_count()
   is_right_within_the_limit =
     spares_spent > 6 or (now.day == before.day and now.orrery == Orrery.cranked_to(now.day))
 

@@ -36,5 +36,7 @@ proof fn same_words(a: Session, b: Session) {
 }
 
 fn Session.looks_like(self, other: Session) -> Bool {
-  @day == other.day and @has_color == other.has_color and @sight() == other.sight()
+  @day == other.day
+    and @has_color == other.has_color
+    and Sight.of(@orrery) == Sight.of(other.orrery)
 }
