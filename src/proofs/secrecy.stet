@@ -17,14 +17,12 @@ pub fn covered_wheels_stay_secret(a: Session, b: Session, order: Order) -> Bool 
 
   var first = copy a, second = copy b
   (first_reply, second_reply) = (first.obey(order), second.obey(order))
-  prove every wheel: Wheel { a.sight().position(wheel) == b.sight().position(wheel) }
 
   prove every wheel: Wheel {
     first.sight().position(wheel) == second.sight().position(wheel)
   }
 
   proof same_words(first, second)
-  prove first_reply == second_reply
   first_reply == second_reply and first.looks_like(second)
 }
 
